@@ -1,0 +1,14 @@
+# Notes
+
+## Open questions about the spec
+- **May a small label stay when a larger, more important one has to go?** Here it may. The least important go first, but any that fit in the room that's left are put back. The stricter reading would empty the whole rail for one important label that's too long for it.
+- **What if the held label would hang off the rail at its target?** The call fails, since the label can't be both exactly in place and on the rail.
+- **In what order do labels with the same target go?** In the order of the caller's list, so that they don't swap when the selection changes. That holds even where another order would move them less, or would save one beside the held label from being dropped.
+
+## Rules that must always hold
+1. My labels come in the order of their targets, so their connectors never cross.
+2. No two labels are closer than the gap I asked for, and none hangs off the rail.
+3. My labels move as little as they can: their weighted squared movement is the smallest possible, before rounding.
+4. The label that I hold is shown, exactly at its target.
+5. Nothing is dropped if everything fits, and no label is dropped to make room for a less important one.
+6. No label goes missing: each is either placed or reported as dropped, once.
