@@ -5,7 +5,7 @@
 
 pub module
 
-part layout/settling
+part layout/dropping, layout/settling
 
 import ./layout/pooling
 
@@ -15,7 +15,7 @@ pub type Length = Int where 0 <= it <= 1_000_000_000_000
 pub type Importance = Int where 1 <= it <= 10_000_000_000
 
 // A label takes up `size` units of the rail. Its target may be off the rail. Its importance is the
-// weight of its squared movement.
+// weight of its squared movement, and its rank when labels have to be dropped.
 pub data Label { target: Position, size: Length, importance: Importance = 1 }
 
 // The point of a label that wants to be at its target. `center` suits the names on a chart, and
@@ -32,16 +32,30 @@ pub data Connector { from: Int, to: Int }
 // The label at `index` in the caller's list covers start..end.
 pub data Placement { index: Size, start: Int, end: Int, connector: Connector }
 
-// `placed` is in order along the rail.
-pub data Layout { placed: List<Placement> }
+// `placed` is in order along the rail. `dropped` has the other labels' indexes, lowest first.
+pub data Layout { placed: List<Placement>, dropped: List<Size> }
 
 // Lays out labels that come in any order. Those with the same target keep the order of the list.
 pub fn spread(labels: [Label], rail: Rail) -> Layout {
-  require labels.sum(label => rail.footprint(label)) <= rail.length + rail.gap
-
   entries = List.filled_by(labels.size, index => Entry { index, label: labels[index] })
-  in_order = entries.sorted_by(entry => (entry.label.target, entry.index))
-  Layout { placed: settle(in_order, rail, Stretch { from: 0, to: rail.length + rail.gap }) }
+  var layout = arrange(entries, rail, Stretch { from: 0, to: rail.length + rail.gap })
+  layout.dropped.sort()
+  layout
+}
+
+// Places as many of the labels as fit in a stretch.
+fn arrange(entries: [Entry], rail: Rail, stretch: Stretch) -> Layout {
+  var choice = choose(entries, rail, stretch.to - stretch.from)
+  choice.kept.sort_with(precedes)
+  Layout {
+    placed: settle(choice.kept, rail, stretch),
+    dropped: choice.dropped.map(entry => entry.index),
+  }
+}
+
+// The order along the rail.
+fn precedes(a: Entry, b: Entry) -> Bool {
+  a.label.target < b.label.target or (a.label.target == b.label.target and a.index < b.index)
 }
 
 // A label, with its index in the caller's list.

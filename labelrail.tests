@@ -59,3 +59,38 @@ test "notes can begin level with their targets" {
   expect layout.starts() == [(0, 10), (1, 55), (2, 75)]
   expect layout.placed.map(placement => placement.connector.to) == [10, 55, 75]
 }
+
+test "one unit too many drops the least important label" {
+  labels = [label(20, 30, 2), label(50, 30, 1), label(80, 30, 3)]
+  expect spread(labels, Rail { length: 100, gap: 5 }).dropped.is_empty()
+
+  layout = spread(labels, Rail { length: 99, gap: 5 })
+  expect layout.dropped == [1]
+  expect layout.starts() == [(0, 5), (2, 65)]
+}
+
+test "among equally important labels, the last in the list go first" {
+  labels = [label(90, 40), label(70, 40), label(30, 40), label(10, 40)]
+  expect spread(labels, plain_rail).dropped == [2, 3]
+}
+
+test "one important label is kept at the cost of several lesser ones" {
+  labels = [label(10, 30, 4), label(50, 30, 5), label(90, 30, 4), label(50, 80, 6)]
+  expect spread(labels, plain_rail).dropped == [0, 1, 2]
+}
+
+test "a label that's longer than the rail takes no others with it" {
+  layout = spread([label(50, 101, 9), label(50, 10)], plain_rail)
+  expect layout.dropped == [0]
+  expect layout.starts() == [(1, 45)]
+}
+
+test "a small label stays in the room that a dropped one couldn't use" {
+  expect spread([label(30, 60, 3), label(70, 60, 2), label(90, 10, 1)], plain_rail).dropped == [1]
+}
+
+test "labels of no size still need their gaps" {
+  labels = [label(0, 0), label(0, 0)]
+  expect spread(labels, Rail { length: 0 }).dropped.is_empty()
+  expect spread(labels, Rail { length: 0, gap: 1 }).dropped == [1]
+}
