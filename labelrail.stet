@@ -35,12 +35,44 @@ pub data Placement { index: Size, start: Int, end: Int, connector: Connector }
 // `placed` is in order along the rail. `dropped` has the other labels' indexes, lowest first.
 pub data Layout { placed: List<Placement>, dropped: List<Size> }
 
+// The held label would hang off the rail at its target, so it can't be held there.
+pub data HeldOffRail { index: Size }
+
+HeldOffRail is Shown {
+  fn text(self) -> Text {
+    "label {@index} can't be held, as it would hang off the rail"
+  }
+}
+
 // Lays out labels that come in any order. Those with the same target keep the order of the list.
 pub fn spread(labels: [Label], rail: Rail) -> Layout {
-  entries = List.filled_by(labels.size, index => Entry { index, label: labels[index] })
-  var layout = arrange(entries, rail, Stretch { from: 0, to: rail.length + rail.gap })
+  var layout = arrange(entries_of(labels), rail, Stretch { from: 0, to: rail.length + rail.gap })
   layout.dropped.sort()
   layout
+}
+
+// Like `spread`, but the label at index `held` stays exactly at its target, and is never dropped.
+// The others can't pass it, so each side of it has only its own room.
+pub fn spread_around(labels: [Label], rail: Rail, held: Size) -> Layout fails HeldOffRail {
+  require held < labels.size
+
+  entries = entries_of(labels)
+  pivot = entries[held]
+  start = rail.ideal_start(pivot.label)
+  if start < 0 or start + pivot.label.size > rail.length { fail HeldOffRail { index: held } }
+
+  below = Stretch { from: 0, to: start }
+  above = Stretch { from: start + rail.footprint(pivot.label), to: rail.length + rail.gap }
+  earlier = arrange(entries.filter(entry => precedes(entry, pivot)), rail, below)
+  later = arrange(entries.filter(entry => precedes(pivot, entry)), rail, above)
+  Layout {
+    placed: earlier.placed + [rail.place(pivot, start)] + later.placed,
+    dropped: (earlier.dropped + later.dropped).sorted(),
+  }
+}
+
+fn entries_of(labels: [Label]) -> List<Entry> {
+  List.filled_by(labels.size, index => Entry { index, label: labels[index] })
 }
 
 // Places as many of the labels as fit in a stretch.

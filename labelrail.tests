@@ -94,3 +94,38 @@ test "labels of no size still need their gaps" {
   expect spread(labels, Rail { length: 0 }).dropped.is_empty()
   expect spread(labels, Rail { length: 0, gap: 1 }).dropped == [1]
 }
+
+test "the held label stays on its target, however important the others are" {
+  labels = [label(48, 10, 1000), label(50, 10), label(52, 10, 1000)]
+  layout = spread_around(labels, Rail { length: 100, gap: 2 }, 1)
+  expect layout.starts() == [(0, 33), (1, 45), (2, 57)]
+  expect layout.placed[1].connector == Connector { from: 50, to: 50 }
+}
+
+test "holding a label doesn't change the order of those that share its target" {
+  labels = [label(50, 10), label(50, 10), label(50, 10)]
+  expect spread_around(labels, plain_rail, 0).starts() == [(0, 45), (1, 55), (2, 65)]
+  expect spread_around(labels, plain_rail, 2).starts() == [(0, 25), (1, 35), (2, 45)]
+}
+
+test "the held label is kept even if it's the least important" {
+  expect spread_around([label(60, 60, 9), label(30, 60)], plain_rail, 1).dropped == [0]
+}
+
+test "only the crowded side of the held label loses any" {
+  labels = [label(5, 10, 8), label(6, 10, 9), label(20, 10), label(90, 10)]
+  layout = spread_around(labels, plain_rail, 2)
+  expect layout.dropped == [0]
+  expect layout.starts() == [(1, 1), (2, 15), (3, 85)]
+}
+
+test "a label can be held against either end of the rail, but not past it" {
+  rail = Rail { length: 100, gap: 4 }
+  expect spread_around([label(5, 10)], rail, 0).starts() == [(0, 0)]
+  expect spread_around([label(95, 10)], rail, 0).starts() == [(0, 90)]
+  expect spread_around([label(50, 10), label(each(4, 96), 10)], rail, 1) fails HeldOffRail {
+    index: 1,
+  }
+}
+
+expect "{HeldOffRail { index: 3 }}" == "label 3 can't be held, as it would hang off the rail"
