@@ -1,0 +1,160 @@
+// Checks whole layouts against the spec's words, using nothing of the package's but its two calls.
+
+import labelrail { Anchor, Label, Layout, Rail }
+
+type Target = Int where -5 <= it <= 65
+type SmallSize = Int where 0 <= it <= 20
+type Rank = Int where 1 <= it <= 5
+type ShortLength = Int where 0 <= it <= 60
+type SmallGap = Int where 0 <= it <= 3
+type Crowd = List<(Target, SmallSize, Rank)> where it.size <= 9
+
+test "a crowded rail keeps every rule" (
+  crowd: Crowd,
+  length: ShortLength,
+  gap: SmallGap,
+  anchor: Anchor,
+) {
+  labels = crowd.map(((target, size, importance)) => Label { target, size, importance })
+  rail = Rail { length, gap, anchor }
+  for question in questions(labels, rail) {
+    if question.checked_layout() is some(layout) { question.check_movement(layout) }
+  }
+}
+
+// Floats are too coarse for numbers this large, so their movement is left to the pooling tests.
+test "numbers of any size keep the exact rules" (labels: List<Label>, rail: Rail) {
+  for question in questions(labels, rail) { _ = question.checked_layout() }
+}
+
+data Question { labels: List<Label>, rail: Rail, held: Size? }
+
+// The same labels with none held, and then with each held in turn.
+fn questions(labels: [Label], rail: Rail) -> List<Question> {
+  var all: List<Question> = [Question { labels, rail, held: none }]
+  for held in 0..labels.size { all.push(Question { labels, rail, held }) }
+  all
+}
+
+// Returns none if the hold was rightly refused.
+fn Question.checked_layout(self) -> Layout? {
+  layout = match @held {
+    none => labelrail.spread(@labels, @rail)
+    some(held) => labelrail.spread_around(@labels, @rail, held) catch _ {
+      expect not @can_fit([held])
+      return none
+    }
+  }
+
+  @check_places(layout)
+  @check_drops(layout)
+  layout
+}
+
+fn Question.check_places(self, layout: Layout) {
+  shown = layout.placed.map(placement => placement.index)
+  expect shown == @in_rail_order(shown)
+
+  for at, placement in layout.placed {
+    label = @labels[placement.index]
+    expect 0 <= placement.start and placement.end <= @rail.length
+    expect placement.end - placement.start == label.size
+    expect placement.connector.from == label.target
+    expect placement.connector.to == placement.start + @anchor_offset(placement.index)
+    if at > 0 {
+      expect placement.start - layout.placed[at - 1].end >= @rail.gap
+    }
+
+    if @held == placement.index { expect placement.connector.to == label.target }
+  }
+}
+
+fn Question.check_drops(self, layout: Layout) {
+  shown = layout.placed.map(placement => placement.index)
+  expect (shown + layout.dropped).sorted() == List.filled_by(@labels.size, index => Size(index))
+  expect layout.dropped.is_sorted()
+
+  for dropped in layout.dropped {
+    expect @held != dropped
+
+    // It wouldn't fit even if all the lesser labels made way for it.
+    rank = (-@labels[dropped].importance, dropped)
+    betters = shown.filter(index => @held == index or (-@labels[index].importance, index) < rank)
+    expect not @can_fit(betters + [dropped])
+  }
+}
+
+// Puts each label as early as it can go, and sees whether any is forced out of bounds.
+fn Question.can_fit(self, indexes: [Size]) -> Bool {
+  var earliest = 0
+  for index in @in_rail_order(indexes) {
+    start = if @held == index { @wanted_start(index) } else { earliest }
+    end = start + @labels[index].size
+    if start < earliest or end > @rail.length { return false }
+    earliest = end + @rail.gap
+  }
+
+  true
+}
+
+const float_error = 1e-9
+
+fn Question.check_movement(self, layout: Layout) {
+  best = @best_starts(layout.placed.map(placement => placement.index))
+  for at, placement in layout.placed {
+    expect F64(placement.start) == (best[at] + 0.5 + float_error).floor()
+  }
+}
+
+// The unrounded best layout, found by trying every choice of which neighbors touch.
+fn Question.best_starts(self, shown: [Size]) -> List<F64> {
+  var best = List<F64>(), least_cost = F64.infinity()
+  for touching in 0..(1 << shown.size) {
+    var starts = List<F64>()
+    for at in 0..shown.size {
+      touches_next = at + 1 < shown.size and (touching >> at) % 2 == 1
+      if not touches_next { starts.append(@run_starts(shown[starts.size..at + 1])) }
+    }
+
+    var cost = 0.0, is_spaced = true
+    for at, index in shown {
+      cost += F64(@labels[index].importance) * (starts[at] - F64(@wanted_start(index))).powi(2)
+      end = starts[at] + F64(@labels[index].size + @rail.gap)
+      if at + 1 < shown.size and end > starts[at + 1] + float_error { is_spaced = false }
+    }
+
+    is_on_rail = shown.is_empty()
+      or (starts[0] >= -float_error
+        and starts[shown.size - 1] + F64(@labels[shown[shown.size - 1]].size)
+          <= F64(@rail.length) + float_error)
+    if is_spaced and is_on_rail and cost < least_cost { (best, least_cost) = (starts, cost) }
+  }
+
+  best
+}
+
+// The best starts for labels that all touch, and so move as one.
+fn Question.run_starts(self, run: [Size]) -> List<F64> {
+  var offsets = List<Int>(), next = 0, pull = 0, weight = 0, fixed_start: Int? = none
+  for index in run {
+    offsets.push(next)
+    if @held == index { fixed_start = @wanted_start(index) - next }
+    pull += @labels[index].importance * (@wanted_start(index) - next)
+    weight += @labels[index].importance
+    next += @labels[index].size + @rail.gap
+  }
+
+  free_start = (F64(pull) / F64(weight)).clamp(0.0, F64(@rail.length + @rail.gap - next))
+  start = if fixed_start is some(fixed) { F64(fixed) } else { free_start }
+  offsets.map(offset => start + F64(offset))
+}
+
+fn Question.in_rail_order(self, indexes: [Size]) -> List<Size> {
+  indexes.sorted_by(index => (@labels[index].target, index))
+}
+
+fn Question.wanted_start(self, index: Size) -> Int { @labels[index].target - @anchor_offset(index) }
+
+fn Question.anchor_offset(self, index: Size) -> Int {
+  if @rail.anchor == :center { @labels[index].size / 2 } else { 0 }
+}
