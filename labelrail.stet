@@ -46,9 +46,9 @@ HeldOffRail is Shown {
 
 // Lays out labels that come in any order. Those with the same target keep the order of the list.
 pub fn spread(labels: [Label], rail: Rail) -> Layout {
-  var layout = arrange(entries_of(labels), rail, Stretch { from: 0, to: rail.length + rail.gap })
-  layout.dropped.sort()
-  layout
+  whole = Stretch { from: 0, to: rail.length + rail.gap }
+  layout = arrange(labels, indexes_of(labels), rail, whole)
+  Layout { placed: layout.placed, dropped: layout.dropped.sorted() }
 }
 
 // Like `spread`, but the label at index `held` stays exactly at its target, and is never dropped.
@@ -56,42 +56,34 @@ pub fn spread(labels: [Label], rail: Rail) -> Layout {
 pub fn spread_around(labels: [Label], rail: Rail, held: Size) -> Layout fails HeldOffRail {
   require held < labels.size
 
-  entries = entries_of(labels)
-  pivot = entries[held]
-  start = rail.ideal_start(pivot.label)
-  if start < 0 or start + pivot.label.size > rail.length { fail HeldOffRail { index: held } }
+  pivot = rail.place(labels[held], held, rail.ideal_start(labels[held]))
+  if pivot.start < 0 or pivot.end > rail.length { fail HeldOffRail { index: held } }
 
-  below = Stretch { from: 0, to: start }
-  above = Stretch { from: start + rail.footprint(pivot.label), to: rail.length + rail.gap }
-  earlier = arrange(entries.filter(entry => precedes(entry, pivot)), rail, below)
-  later = arrange(entries.filter(entry => precedes(pivot, entry)), rail, above)
+  indexes = indexes_of(labels)
+  below = Stretch { from: 0, to: pivot.start }
+  above = Stretch { from: pivot.end + rail.gap, to: rail.length + rail.gap }
+  earlier = arrange(labels, indexes.filter(index => precedes(labels, index, held)), rail, below)
+  later = arrange(labels, indexes.filter(index => precedes(labels, held, index)), rail, above)
   Layout {
-    placed: earlier.placed + [rail.place(pivot, start)] + later.placed,
+    placed: earlier.placed + [pivot] + later.placed,
     dropped: (earlier.dropped + later.dropped).sorted(),
   }
 }
 
-fn entries_of(labels: [Label]) -> List<Entry> {
-  List.filled_by(labels.size, index => Entry { index, label: labels[index] })
-}
+fn indexes_of(labels: [Label]) -> List<Size> { List.filled_by(labels.size, index => Size(index)) }
 
-// Places as many of the labels as fit in a stretch.
-fn arrange(entries: [Entry], rail: Rail, stretch: Stretch) -> Layout {
-  var choice = choose(entries, rail, stretch.to - stretch.from)
-  choice.kept.sort_with(precedes)
-  Layout {
-    placed: settle(choice.kept, rail, stretch),
-    dropped: choice.dropped.map(entry => entry.index),
-  }
+// Places as many of the labels at `indexes` as fit in a stretch.
+fn arrange(labels: [Label], indexes: [Size], rail: Rail, stretch: Stretch) -> Layout {
+  choice = choose(labels, indexes, rail, stretch.to - stretch.from)
+  var order = choice.kept
+  order.sort_with((a, b) => precedes(labels, a, b))
+  Layout { placed: settle(labels, order, rail, stretch), dropped: choice.dropped }
 }
 
 // The order along the rail.
-fn precedes(a: Entry, b: Entry) -> Bool {
-  a.label.target < b.label.target or (a.label.target == b.label.target and a.index < b.index)
+fn precedes(labels: [Label], a: Size, b: Size) -> Bool {
+  labels[a].target < labels[b].target or (labels[a].target == labels[b].target and a < b)
 }
-
-// A label, with its index in the caller's list.
-type Entry { index: Size, label: Label }
 
 // A part of the rail that labels share. Each takes its footprint from it, so a stretch that reaches
 // the rail's end runs one gap past it.
@@ -108,9 +100,8 @@ fn Rail.ideal_start(self, label: Label) -> Int {
   }
 }
 
-fn Rail.place(self, entry: Entry, start: Int) -> Placement {
-  label = entry.label
+fn Rail.place(self, label: Label, index: Size, start: Int) -> Placement {
   movement = start - @ideal_start(label)
   connector = Connector { from: label.target, to: label.target + movement }
-  Placement { index: entry.index, start, end: start + label.size, connector }
+  Placement { index, start, end: start + label.size, connector }
 }

@@ -2,22 +2,22 @@
 
 part of labelrail
 
-type Choice { kept: List<Entry>, dropped: List<Entry> }
+type Choice { kept: List<Size>, dropped: List<Size> }
 
 // Gives out the room from the most important label down. One that doesn't fit is dropped, but
 // that's no reason to drop the smaller ones after it.
-fn choose(entries: [Entry], rail: Rail, room: Int) -> Choice {
-  var ranked = copy entries
-  ranked.sort_with(outranks)
+fn choose(labels: [Label], indexes: [Size], rail: Rail, room: Int) -> Choice {
+  var ranked = copy indexes
+  ranked.sort_with((a, b) => outranks(labels, a, b))
 
-  var kept = List<Entry>(), dropped = List<Entry>(), room_left = room
-  for entry in ranked {
-    footprint = rail.footprint(entry.label)
+  var kept = List<Size>(), dropped = List<Size>(), room_left = room
+  for index in ranked {
+    footprint = rail.footprint(labels[index])
     if footprint <= room_left {
-      kept.push(entry)
+      kept.push(index)
       room_left -= footprint
     } else {
-      dropped.push(entry)
+      dropped.push(index)
     }
   }
 
@@ -25,7 +25,7 @@ fn choose(entries: [Entry], rail: Rail, room: Int) -> Choice {
 }
 
 // Of two labels that are equally important, the one that's earlier in the caller's list wins.
-fn outranks(a: Entry, b: Entry) -> Bool {
-  a.label.importance > b.label.importance
-    or (a.label.importance == b.label.importance and a.index < b.index)
+fn outranks(labels: [Label], a: Size, b: Size) -> Bool {
+  labels[a].importance > labels[b].importance
+    or (labels[a].importance == labels[b].importance and a < b)
 }

@@ -1,0 +1,38 @@
+// Lays out a million labels at the largest sizes and weights, in the orders that cost the most.
+
+import labelrail { Label, Layout, Rail }
+import random
+
+const count = 1_000_000
+const rail = Rail { length: 1_000_000_000_000, gap: 1 }
+const most_important = 10_000_000_000
+
+fn check(name: Str, layout: Layout, dropped: Int) {
+  if layout.dropped.size != dropped or layout.placed.size != count - dropped {
+    panic("{name}: {layout.placed.size} were placed and {layout.dropped.size} dropped")
+  }
+
+  var earliest = 0
+  for placement in layout.placed {
+    if placement.start < earliest or placement.end > rail.length { panic("{name}: an overlap") }
+    earliest = placement.end + rail.gap
+  }
+}
+
+fn main() {
+  // They all merge into one block, which fills the rail.
+  far_off = Label { target: -rail.length, size: 999_999, importance: most_important }
+  check("one block", labelrail.spread(List.filled(count, far_off), rail), 0)
+
+  var rng = random.new(1)
+  var scattered = List.filled_by(count, _ => Label {
+    target: rng.below(rail.length),
+    size: 1_999_999,
+    importance: rng.below(most_important) + 1,
+  })
+
+  check("scattered", labelrail.spread(scattered, rail), count / 2)
+
+  scattered[0] = Label { target: 500_000_999_999, size: 1_999_999 }
+  check("held", labelrail.spread_around(scattered, rail, 0), count / 2)
+}
