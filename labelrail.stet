@@ -5,7 +5,7 @@
 
 pub module
 
-part layout/dropping, layout/settling
+part layout/dropping, layout/rules, layout/settling
 
 import ./layout/pooling
 
@@ -46,6 +46,9 @@ HeldOffRail is Shown {
 
 // Lays out labels that come in any order. Those with the same target keep the order of the list.
 pub fn spread(labels: [Label], rail: Rail) -> Layout {
+  claim are_spaced(labels, rail, result.placed, 0, rail.length)
+  claim accounts_for_all(labels, result)
+
   whole = Stretch { from: 0, to: rail.length + rail.gap }
   layout = arrange(labels, indexes_of(labels), rail, whole)
   Layout { placed: layout.placed, dropped: layout.dropped.sorted() }
@@ -55,6 +58,15 @@ pub fn spread(labels: [Label], rail: Rail) -> Layout {
 // The others can't pass it, so each side of it has only its own room.
 pub fn spread_around(labels: [Label], rail: Rail, held: Size) -> Layout fails HeldOffRail {
   require held < labels.size
+  claim fails == would_hang_off(labels, rail, held)
+  claim if succeeds {
+    any each in result.placed {
+      each.index == held and each.connector.to == labels[held].target
+    }
+  }
+
+  claim if succeeds { are_spaced(labels, rail, result.placed, 0, rail.length) }
+  claim if succeeds { accounts_for_all(labels, result) }
 
   pivot = rail.place(labels[held], held, rail.ideal_start(labels[held]))
   if pivot.start < 0 or pivot.end > rail.length { fail HeldOffRail { index: held } }
@@ -70,10 +82,24 @@ pub fn spread_around(labels: [Label], rail: Rail, held: Size) -> Layout fails He
   }
 }
 
-fn indexes_of(labels: [Label]) -> List<Size> { List.filled_by(labels.size, index => Size(index)) }
+fn indexes_of(labels: [Label]) -> List<Size> {
+  claim result.size == labels.size and every at in 0..result.size { result[at] == at }
+  claim every index: Size {
+    result.count_of(index) == if index < labels.size { 1 } else { 0 }
+  }
+
+  List.filled_by(labels.size, index => Size(index))
+}
 
 // Places as many of the labels at `indexes` as fit in a stretch.
 fn arrange(labels: [Label], indexes: [Size], rail: Rail, stretch: Stretch) -> Layout {
+  proved require every index in indexes { index < labels.size }
+  proved require every index: Size { indexes.count_of(index) <= 1 }
+  proved require 0 <= stretch.from <= stretch.to <= rail.length + rail.gap
+  claim are_spaced(labels, rail, result.placed, stretch.from, stretch.to - rail.gap)
+  claim every index: Size { mentions(result, index) == indexes.count_of(index) }
+  claim every each in result.placed { indexes.has(each.index) }
+
   choice = choose(labels, indexes, rail, stretch.to - stretch.from)
   var order = choice.kept
   order.sort_with((a, b) => precedes(labels, a, b))

@@ -7,11 +7,24 @@ type Choice { kept: List<Size>, dropped: List<Size> }
 // Gives out the room from the most important label down. One that doesn't fit is dropped, but
 // that's no reason to drop the smaller ones after it.
 fn choose(labels: [Label], indexes: [Size], rail: Rail, room: Int) -> Choice {
+  proved require room >= 0, every index in indexes { index < labels.size }
+  claim every index: Size {
+    result.kept.count_of(index) + result.dropped.count_of(index) == indexes.count_of(index)
+  }
+
+  claim result.kept.sum(index => room_for(labels, rail, index)) <= room
+
   var ranked = copy indexes
   ranked.sort_with((a, b) => outranks(labels, a, b))
 
   var kept = List<Size>(), dropped = List<Size>(), room_left = room
-  for index in ranked {
+  for done, index in ranked {
+    invariant every each: Size {
+      kept.count_of(each) + dropped.count_of(each) == ranked[..done].count_of(each)
+    }
+
+    invariant 0 <= room_left == room - kept.sum(each => room_for(labels, rail, each))
+
     footprint = rail.footprint(labels[index])
     if footprint <= room_left {
       kept.push(index)

@@ -7,8 +7,33 @@ part of labelrail
 // are the closest fit that never falls to the shifts that the labels want, and labels that share
 // one are a block.
 fn settle(labels: [Label], order: [Size], rail: Rail, stretch: Stretch) -> List<Placement> {
+  proved require every index in order { index < labels.size }
+  proved require every at in 1..order.size { comes_before(labels, order[at - 1], order[at]) }
+  proved require 0 <= stretch.from, stretch.to <= rail.length + rail.gap
+  proved require order.sum(index => room_for(labels, rail, index)) <= stretch.to - stretch.from
+  claim result.map(each => each.index) == order
+  claim are_spaced(labels, rail, result, stretch.from, stretch.to - rail.gap)
+
   var wanted = List<pooling.Point>(), packed_starts = List<Int>(), packed_size = 0
-  for index in order {
+  for done, index in order {
+    invariant wanted.size == done and packed_starts.size == done
+    invariant packed_size == order[..done].sum(each => room_for(labels, rail, each))
+    invariant every at in 0..done {
+      0 <= packed_starts[at]
+        and packed_starts[at] + room_for(labels, rail, order[at]) <= packed_size
+    }
+
+    invariant every at in 1..done {
+      packed_starts[at] == packed_starts[at - 1] + room_for(labels, rail, order[at - 1])
+    }
+
+    invariant packed_size
+      == if done == 0 {
+        0
+      } else {
+        packed_starts[done - 1] + room_for(labels, rail, order[done - 1])
+      }
+
     label = labels[index]
     wanted_shift = rail.ideal_start(label) - packed_size
     wanted.push(pooling.Point { value: wanted_shift, weight: label.importance })

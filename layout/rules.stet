@@ -1,0 +1,57 @@
+// The terms that the package's claims use. They're never compiled, and call none of its code.
+
+part of labelrail
+
+spec fn target_of(labels: [Label], index: Int) -> Int { labels.get(index)?.target else 0 }
+spec fn size_of(labels: [Label], index: Int) -> Int { labels.get(index)?.size else 0 }
+
+// The room that a label needs, with the gap that follows it.
+spec fn room_for(labels: [Label], rail: Rail, index: Int) -> Int {
+  claim result >= 0
+
+  size_of(labels, index) + rail.gap
+}
+
+// How far into a label its anchor is.
+spec fn anchor_offset(labels: [Label], rail: Rail, index: Int) -> Int {
+  if rail.anchor == :center { size_of(labels, index) / 2 } else { 0 }
+}
+
+spec fn comes_before(labels: [Label], a: Int, b: Int) -> Bool {
+  target_of(labels, a) < target_of(labels, b)
+    or (target_of(labels, a) == target_of(labels, b) and a < b)
+}
+
+// It's a real label at its own size, and its connector runs from its target to its anchor.
+spec fn is_true_to_label(labels: [Label], rail: Rail, placement: Placement) -> Bool {
+  placement.index < labels.size
+    and placement.end == placement.start + size_of(labels, placement.index)
+    and placement.connector.from == target_of(labels, placement.index)
+    and placement.connector.to == placement.start + anchor_offset(labels, rail, placement.index)
+}
+
+// They're all in from..to, in the order of their targets and at least a gap apart.
+spec fn are_spaced(labels: [Label], rail: Rail, placed: [Placement], from: Int, to: Int) -> Bool {
+  (every each in placed { is_true_to_label(labels, rail, each) })
+    and (every each in placed { from <= each.start and each.end <= to })
+    and every at in 1..placed.size {
+      comes_before(labels, placed[at - 1].index, placed[at].index)
+        and placed[at - 1].end + rail.gap <= placed[at].start
+    }
+}
+
+spec fn mentions(layout: Layout, index: Size) -> Int {
+  layout.placed.map(each => each.index).count_of(index) + layout.dropped.count_of(index)
+}
+
+// Each label is either placed or dropped, once, and there's nothing else in the layout.
+spec fn accounts_for_all(labels: [Label], layout: Layout) -> Bool {
+  every index: Size {
+    mentions(layout, index) == if index < labels.size { 1 } else { 0 }
+  }
+}
+
+spec fn would_hang_off(labels: [Label], rail: Rail, index: Int) -> Bool {
+  start = target_of(labels, index) - anchor_offset(labels, rail, index)
+  start < 0 or start + size_of(labels, index) > rail.length
+}
