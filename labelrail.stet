@@ -5,7 +5,7 @@
 
 pub module
 
-part layout/dropping, layout/rules, layout/settling
+part layout/dropping, layout/lemmas, layout/rules, layout/settling
 
 import ./layout/pooling
 
@@ -48,6 +48,17 @@ HeldOffRail is Shown {
 pub fn spread(labels: [Label], rail: Rail) -> Layout {
   claim are_spaced(labels, rail, result.placed, 0, rail.length)
   claim accounts_for_all(labels, result)
+  claim every index in result.dropped {
+    is_crowded_out(labels, rail, result.placed, index, rail.length)
+  }
+
+  claim result.dropped.is_empty()
+    == (labels.sum(label => label.size) + (labels.size - 1) * rail.gap <= rail.length)
+
+  prove indexes_of(labels).sum(index => room_for(labels, rail, index))
+      == labels.sum(label => label.size) + labels.size * rail.gap by {
+    room_for_all(labels, rail, indexes_of(labels), labels.size)
+  }
 
   whole = Stretch { from: 0, to: rail.length + rail.gap }
   layout = arrange(labels, indexes_of(labels), rail, whole)
@@ -67,6 +78,15 @@ pub fn spread_around(labels: [Label], rail: Rail, held: Size) -> Layout fails He
 
   claim if succeeds { are_spaced(labels, rail, result.placed, 0, rail.length) }
   claim if succeeds { accounts_for_all(labels, result) }
+  claim if succeeds {
+    every at, each in result.placed {
+      if each.index == held {
+        every index in result.dropped {
+          is_crowded_out_beside(labels, rail, result.placed, index, at)
+        }
+      }
+    }
+  }
 
   pivot = rail.place(labels[held], held, rail.ideal_start(labels[held]))
   if pivot.start < 0 or pivot.end > rail.length { fail HeldOffRail { index: held } }
@@ -76,10 +96,20 @@ pub fn spread_around(labels: [Label], rail: Rail, held: Size) -> Layout fails He
   above = Stretch { from: pivot.end + rail.gap, to: rail.length + rail.gap }
   earlier = arrange(labels, indexes.filter(index => precedes(labels, index, held)), rail, below)
   later = arrange(labels, indexes.filter(index => precedes(labels, held, index)), rail, above)
-  Layout {
-    placed: earlier.placed + [pivot] + later.placed,
-    dropped: (earlier.dropped + later.dropped).sorted(),
+  spec before = earlier
+  spec after = later
+  placed = earlier.placed + [pivot] + later.placed
+
+  spec middle = before.placed.size
+  prove placed[..middle] == before.placed and placed[middle + 1..] == after.placed
+  prove every at, each in placed {
+    if each.index == held { at == middle }
   }
+
+  prove every index in before.dropped { is_crowded_out_beside(labels, rail, placed, index, middle) }
+  prove every index in after.dropped { is_crowded_out_beside(labels, rail, placed, index, middle) }
+
+  Layout { placed, dropped: (earlier.dropped + later.dropped).sorted() }
 }
 
 fn indexes_of(labels: [Label]) -> List<Size> {
@@ -99,11 +129,28 @@ fn arrange(labels: [Label], indexes: [Size], rail: Rail, stretch: Stretch) -> La
   claim are_spaced(labels, rail, result.placed, stretch.from, stretch.to - rail.gap)
   claim every index: Size { mentions(result, index) == indexes.count_of(index) }
   claim every each in result.placed { indexes.has(each.index) }
+  claim every index in result.dropped { indexes.has(index) }
+  claim every index in result.dropped {
+    is_crowded_out(labels, rail, result.placed, index, stretch.to - stretch.from - rail.gap)
+  }
+
+  claim result.dropped.is_empty()
+    == (indexes.sum(index => room_for(labels, rail, index)) <= stretch.to - stretch.from)
 
   choice = choose(labels, indexes, rail, stretch.to - stretch.from)
+  spec chosen = choice
   var order = choice.kept
   order.sort_with((a, b) => precedes(labels, a, b))
-  Layout { placed: settle(labels, order, rail, stretch), dropped: choice.dropped }
+  placed = settle(labels, order, rail, stretch)
+
+  prove every index in chosen.dropped {
+    placed.sum(each => room_ahead(labels, rail, each.index, index))
+      == chosen.kept.sum(each => room_ahead(labels, rail, each, index))
+  } by {
+    same_room_ahead(labels, rail, chosen.kept, placed, index)
+  }
+
+  Layout { placed, dropped: choice.dropped }
 }
 
 // The order along the rail.

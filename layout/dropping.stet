@@ -8,14 +8,24 @@ type Choice { kept: List<Size>, dropped: List<Size> }
 // that's no reason to drop the smaller ones after it.
 fn choose(labels: [Label], indexes: [Size], rail: Rail, room: Int) -> Choice {
   proved require room >= 0, every index in indexes { index < labels.size }
+  proved require every index: Size { indexes.count_of(index) <= 1 }
   claim every index: Size {
     result.kept.count_of(index) + result.dropped.count_of(index) == indexes.count_of(index)
   }
 
   claim result.kept.sum(index => room_for(labels, rail, index)) <= room
+  claim result.dropped.is_empty() == (indexes.sum(index => room_for(labels, rail, index)) <= room)
+  claim every index in result.dropped {
+    result.kept.sum(each => room_ahead(labels, rail, each, index)) + room_for(labels, rail, index)
+      > room
+  }
 
   var ranked = copy indexes
   ranked.sort_with((a, b) => outranks(labels, a, b))
+
+  prove every b in 0..ranked.size {
+    every a in 0..b { matters_more(labels, ranked[a], ranked[b]) }
+  }
 
   var kept = List<Size>(), dropped = List<Size>(), room_left = room
   for done, index in ranked {
@@ -24,7 +34,26 @@ fn choose(labels: [Label], indexes: [Size], rail: Rail, room: Int) -> Choice {
     }
 
     invariant 0 <= room_left == room - kept.sum(each => room_for(labels, rail, each))
+    invariant ranked[..done].sum(each => room_for(labels, rail, each)) >= room - room_left
+    invariant if dropped.is_empty() {
+      ranked[..done].sum(each => room_for(labels, rail, each)) == room - room_left
+    } else {
+      ranked[..done].sum(each => room_for(labels, rail, each)) > room
+    }
 
+    invariant every each in kept {
+      every later in done..ranked.size { matters_more(labels, each, ranked[later]) }
+    }
+
+    invariant every loser in dropped {
+      kept.sum(each => room_ahead(labels, rail, each, loser)) + room_for(labels, rail, loser) > room
+    }
+
+    proof sum_same(
+      kept,
+      each => room_ahead(labels, rail, each, index),
+      each => room_for(labels, rail, each),
+    )
     footprint = rail.footprint(labels[index])
     if footprint <= room_left {
       kept.push(index)

@@ -55,3 +55,55 @@ spec fn would_hang_off(labels: [Label], rail: Rail, index: Int) -> Bool {
   start = target_of(labels, index) - anchor_offset(labels, rail, index)
   start < 0 or start + size_of(labels, index) > rail.length
 }
+
+spec fn importance_of(labels: [Label], index: Int) -> Int {
+  claim result >= 0
+
+  labels.get(index)?.importance else 0
+}
+
+spec fn matters_more(labels: [Label], a: Int, b: Int) -> Bool {
+  importance_of(labels, a) > importance_of(labels, b)
+    or (importance_of(labels, a) == importance_of(labels, b) and a < b)
+}
+
+// The room that the label at `index` takes ahead of the one that was dropped.
+spec fn room_ahead(labels: [Label], rail: Rail, index: Int, dropped: Int) -> Int {
+  claim result >= 0
+
+  if matters_more(labels, index, dropped) { room_for(labels, rail, index) } else { 0 }
+}
+
+// The dropped label wouldn't fit in `length`, even if only those that matter more were placed.
+spec fn is_crowded_out(
+  labels: [Label],
+  rail: Rail,
+  placed: [Placement],
+  dropped: Int,
+  length: Int,
+) -> Bool {
+  placed.sum(each => room_ahead(labels, rail, each.index, dropped)) + size_of(labels, dropped)
+    > length
+}
+
+// The same, on its own side of the held label, which is at `placed[at]`.
+spec fn is_crowded_out_beside(
+  labels: [Label],
+  rail: Rail,
+  placed: [Placement],
+  dropped: Int,
+  at: Int,
+) -> Bool {
+  0 <= at < placed.size
+    and if comes_before(labels, dropped, placed[at].index) {
+      is_crowded_out(labels, rail, placed[..at], dropped, placed[at].start - rail.gap)
+    } else {
+      is_crowded_out(
+        labels,
+        rail,
+        placed[at + 1..],
+        dropped,
+        rail.length - placed[at].end - rail.gap,
+      )
+    }
+}
