@@ -5,7 +5,7 @@
 
 pub module
 
-part layout/dropping, layout/lemmas, layout/rules, layout/settling
+part layout/dropping, layout/lemmas, layout/movement_proof, layout/rules, layout/settling
 
 import ./layout/pooling
 
@@ -47,6 +47,8 @@ HeldOffRail is Shown {
 // Lays out labels that come in any order. Those with the same target keep the order of the list.
 pub fn spread(labels: [Label], rail: Rail) -> Layout {
   claim are_spaced(labels, rail, result.placed, 0, rail.length)
+  claim moves_least(labels, rail, result.placed, none)
+  claim is_rounded_best(labels, rail, result.placed, none)
   claim accounts_for_all(labels, result)
   claim every index in result.dropped {
     is_crowded_out(labels, rail, result.placed, index, rail.length)
@@ -62,6 +64,7 @@ pub fn spread(labels: [Label], rail: Rail) -> Layout {
 
   whole = Stretch { from: 0, to: rail.length + rail.gap }
   layout = arrange(labels, indexes_of(labels), rail, whole)
+  proof unbeaten_is_best(labels, rail, layout.placed, none)
   Layout { placed: layout.placed, dropped: layout.dropped.sorted() }
 }
 
@@ -77,6 +80,8 @@ pub fn spread_around(labels: [Label], rail: Rail, held: Size) -> Layout fails He
   }
 
   claim if succeeds { are_spaced(labels, rail, result.placed, 0, rail.length) }
+  claim if succeeds { moves_least(labels, rail, result.placed, held) }
+  claim if succeeds { is_rounded_best(labels, rail, result.placed, held) }
   claim if succeeds { accounts_for_all(labels, result) }
   claim if succeeds {
     every at, each in result.placed {
@@ -109,6 +114,14 @@ pub fn spread_around(labels: [Label], rail: Rail, held: Size) -> Layout fails He
   prove every index in before.dropped { is_crowded_out_beside(labels, rail, placed, index, middle) }
   prove every index in after.dropped { is_crowded_out_beside(labels, rail, placed, index, middle) }
 
+  prove every rival: Rival {
+    if rival.is_fair(rail, placed, held) { placed.sum(each => rival.loss(labels, rail, each)) >= 0 }
+  } by {
+    both_sides_are_unbeaten(labels, rail, before.placed, pivot, after.placed, rival)
+  }
+
+  proof unbeaten_is_best(labels, rail, placed, held)
+
   Layout { placed, dropped: (earlier.dropped + later.dropped).sorted() }
 }
 
@@ -127,6 +140,7 @@ fn arrange(labels: [Label], indexes: [Size], rail: Rail, stretch: Stretch) -> La
   proved require every index: Size { indexes.count_of(index) <= 1 }
   proved require 0 <= stretch.from <= stretch.to <= rail.length + rail.gap
   claim are_spaced(labels, rail, result.placed, stretch.from, stretch.to - rail.gap)
+  claim is_settled(labels, rail, result.placed, stretch.from, stretch.to - rail.gap)
   claim every index: Size { mentions(result, index) == indexes.count_of(index) }
   claim every each in result.placed { indexes.has(each.index) }
   claim every index in result.dropped { indexes.has(index) }

@@ -107,3 +107,61 @@ spec fn is_crowded_out_beside(
       )
     }
 }
+
+// Another way to place the same labels. `starts` goes by their indexes, and is counted in fractions
+// of a unit, `parts` to the unit.
+spec data Rival { parts: Int, starts: List<Int> }
+
+spec fn Rival.start(self, each: Placement) -> Int { @starts.get(each.index) else 0 }
+
+// It keeps the order and the gaps, within from..to.
+spec fn Rival.is_spaced(self, rail: Rail, placed: [Placement], from: Int, to: Int) -> Bool {
+  @parts >= 1
+    and (every each in placed { @parts * from <= @start(each) })
+    and (every each in placed {
+      @start(each) + @parts * (each.end - each.start) <= @parts * to
+    })
+    and every at in 1..placed.size {
+      @start(placed[at - 1]) + @parts * (placed[at - 1].end - placed[at - 1].start + rail.gap)
+        <= @start(placed[at])
+    }
+}
+
+// It's on the rail too, and leaves the held label where it is.
+spec fn Rival.is_fair(self, rail: Rail, placed: [Placement], held: Size?) -> Bool {
+  @is_spaced(rail, placed, 0, rail.length)
+    and every each in placed { held != each.index or @start(each) == @parts * each.start }
+}
+
+// The rival's start for a label, brought to within half a unit of ours.
+spec fn Rival.start_near(self, each: Placement) -> Int {
+  ours = @parts * each.start
+  max(ours - @parts / 2, min(@start(each), ours + @parts / 2))
+}
+
+// The weighted squared movement of a label that starts at start / parts, times parts squared.
+spec fn cost(labels: [Label], rail: Rail, index: Int, start: Int, parts: Int) -> Int {
+  movement = start + parts * (anchor_offset(labels, rail, index) - target_of(labels, index))
+  importance_of(labels, index) * (movement * movement)
+}
+
+// No fair layout in whole units has less weighted squared movement.
+spec fn moves_least(labels: [Label], rail: Rail, placed: [Placement], held: Size?) -> Bool {
+  every rival: Rival {
+    if rival.parts == 1 and rival.is_fair(rail, placed, held) {
+      placed.sum(each => cost(labels, rail, each.index, each.start, 1))
+        <= placed.sum(each => cost(labels, rail, each.index, rival.start(each), 1))
+    }
+  }
+}
+
+// A fair layout in fractions of a unit gains nothing by being more than half a unit from ours. So
+// only rounding separates ours from the best that there is.
+spec fn is_rounded_best(labels: [Label], rail: Rail, placed: [Placement], held: Size?) -> Bool {
+  every rival: Rival {
+    if rival.is_fair(rail, placed, held) {
+      placed.sum(each => cost(labels, rail, each.index, rival.start_near(each), rival.parts))
+        <= placed.sum(each => cost(labels, rail, each.index, rival.start(each), rival.parts))
+    }
+  }
+}

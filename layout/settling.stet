@@ -13,6 +13,7 @@ fn settle(labels: [Label], order: [Size], rail: Rail, stretch: Stretch) -> List<
   proved require order.sum(index => room_for(labels, rail, index)) <= stretch.to - stretch.from
   claim result.map(each => each.index) == order
   claim are_spaced(labels, rail, result, stretch.from, stretch.to - rail.gap)
+  claim is_settled(labels, rail, result, stretch.from, stretch.to - rail.gap)
 
   var wanted = List<pooling.Point>(), packed_starts = List<Int>(), packed_size = 0
   for done, index in order {
@@ -21,6 +22,12 @@ fn settle(labels: [Label], order: [Size], rail: Rail, stretch: Stretch) -> List<
     invariant every at in 0..done {
       0 <= packed_starts[at]
         and packed_starts[at] + room_for(labels, rail, order[at]) <= packed_size
+    }
+
+    invariant done == 0 or packed_starts[0] == 0
+    invariant every at in 0..done {
+      wanted[at].weight == labels[order[at]].importance
+        and wanted[at].value == rail.ideal_start(labels[order[at]]) - packed_starts[at]
     }
 
     invariant every at in 1..done {
@@ -42,7 +49,21 @@ fn settle(labels: [Label], order: [Size], rail: Rail, stretch: Stretch) -> List<
   }
 
   shifts = pooling.fit(wanted, stretch.from, stretch.to - packed_size)
-  List.filled_by(order.size, at => {
+  placed = List.filled_by(order.size, at => {
     rail.place(labels[order[at]], order[at], packed_starts[at] + shifts[at])
   })
+
+  spec high = stretch.to - packed_size
+  spec end = stretch.to - rail.gap
+  prove stand_for(labels, rail, placed, wanted, shifts)
+  prove are_packed(rail, placed, shifts, high, end)
+  prove every rival: Rival {
+    if rival.is_spaced(rail, placed, stretch.from, end) {
+      placed.sum(each => rival.loss(labels, rail, each)) >= 0
+    }
+  } by {
+    rival_is_no_better(labels, rail, placed, wanted, shifts, stretch.from, high, end, rival)
+  }
+
+  placed
 }

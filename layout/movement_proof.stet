@@ -1,0 +1,307 @@
+// Why the labels move as little as they can. Pooling shows that no nudge helps its fit, and this
+// turns a rival layout into such a nudge.
+
+part of labelrail
+
+// What a rival pays for having a label more than half a unit from ours.
+spec fn Rival.loss(self, labels: [Label], rail: Rail, each: Placement) -> Int {
+  opaque
+  cost(labels, rail, each.index, @start(each), @parts)
+    - cost(labels, rail, each.index, @start_near(each), @parts)
+}
+
+spec fn Rival.nudge(self, each: Placement) -> Int { @start(each) - @start_near(each) }
+
+spec fn is_settled(labels: [Label], rail: Rail, placed: [Placement], from: Int, to: Int) -> Bool {
+  opaque
+  every rival: Rival {
+    if rival.is_spaced(rail, placed, from, to) {
+      placed.sum(each => rival.loss(labels, rail, each)) >= 0
+    }
+  }
+}
+
+spec fn movement_of(labels: [Label], rail: Rail, each: Placement) -> Int {
+  each.start + anchor_offset(labels, rail, each.index) - target_of(labels, each.index)
+}
+
+// Each label has its point's weight, and has moved as far as its shift is from its point.
+spec fn stand_for(
+  labels: [Label],
+  rail: Rail,
+  placed: [Placement],
+  points: [pooling.Point],
+  shifts: [pooling.Value],
+) -> Bool {
+  points.size == placed.size and shifts.size == placed.size and every at, each in placed {
+    points[at].weight == importance_of(labels, each.index)
+      and shifts[at] - points[at].value == movement_of(labels, rail, each)
+  }
+}
+
+// A rival that's `nudge` beyond `near` pays at least the rate at half a unit for all of that way.
+proof fn square_grows(weight: Int, error: Int, parts: Int, near: Int, nudge: Int) {
+  require weight >= 0, parts >= 1
+  require nudge <= 0 or near == parts * error + parts / 2
+  require nudge >= 0 or near == parts * error - parts / 2
+  claim weight * ((near + nudge) * (near + nudge)) - weight * (near * near)
+    >= parts * pooling.nudge_cost(weight, error, nudge)
+
+  if nudge > 0 {
+    prove 2 * near + nudge >= parts * (2 * error + 1)
+    prove weight * nudge * (2 * near + nudge) >= weight * nudge * (parts * (2 * error + 1))
+  } else if nudge < 0 {
+    prove -2 * near - nudge >= parts * (1 - 2 * error)
+    prove weight * -nudge * (-2 * near - nudge) >= weight * -nudge * (parts * (1 - 2 * error))
+  }
+}
+
+proof fn loss_covers_nudge(labels: [Label], rail: Rail, each: Placement, rival: Rival) {
+  require rival.parts >= 1
+  claim rival.loss(labels, rail, each)
+    >= rival.parts * pooling.nudge_cost(
+      importance_of(labels, each.index),
+      movement_of(labels, rail, each),
+      rival.nudge(each),
+    )
+
+  error = movement_of(labels, rail, each)
+  near = rival.start_near(each) + rival.parts * (error - each.start)
+  square_grows(importance_of(labels, each.index), error, rival.parts, near, rival.nudge(each))
+}
+
+proof fn losses_cover_nudges(
+  labels: [Label],
+  rail: Rail,
+  placed: [Placement],
+  points: [pooling.Point],
+  shifts: [pooling.Value],
+  rival: Rival,
+  nudges: pooling.Nudges,
+  count: Int,
+) {
+  require 0 <= count <= placed.size,
+    rival.parts >= 1,
+    stand_for(labels, rail, placed, points, shifts)
+  require every at, each in placed { nudges.at(at) == rival.nudge(each) }
+  decreases count
+  claim placed[..count].sum(each => rival.loss(labels, rail, each))
+    >= rival.parts * nudges.cost(points, shifts, 0, count)
+
+  if count == 0 { return }
+  losses_cover_nudges(labels, rail, placed, points, shifts, rival, nudges, count - 1)
+  loss_covers_nudge(labels, rail, placed[count - 1], rival)
+}
+
+// Labels that share a shift touch each other, and those whose shift is at a limit are packed
+// against that end of the stretch.
+spec fn are_packed(
+  rail: Rail,
+  placed: [Placement],
+  shifts: [pooling.Value],
+  high: Int,
+  to: Int,
+) -> Bool {
+  shifts.size == placed.size
+    and (every at in 1..placed.size {
+      placed[at].start - shifts[at] == placed[at - 1].end + rail.gap - shifts[at - 1]
+    })
+    and (placed.size == 0 or placed[0].start == shifts[0])
+    and (placed.size == 0 or placed[placed.size - 1].end - shifts[placed.size - 1] + high == to)
+}
+
+// How far ahead of ours the rival has a label, plus our shift. That's the rival's own shift.
+spec fn Rival.shift(self, each: Placement, ours: Int) -> Int {
+  @start(each) - @parts * each.start + @parts * ours
+}
+
+proof fn rival_shifts_rise(
+  rail: Rail,
+  placed: [Placement],
+  shifts: [pooling.Value],
+  low: Int,
+  high: Int,
+  to: Int,
+  rival: Rival,
+  a: Int,
+  b: Int,
+) {
+  require are_packed(rail, placed, shifts, high, to), rival.is_spaced(rail, placed, low, to)
+  require 0 <= a <= b < placed.size
+  decreases b
+  claim rival.shift(placed[a], shifts[a]) <= rival.shift(placed[b], shifts[b])
+
+  if a == b { return }
+  rival_shifts_rise(rail, placed, shifts, low, high, to, rival, a, b - 1)
+  prove rival.parts * (placed[b].start - shifts[b])
+    == rival.parts * (placed[b - 1].end + rail.gap - shifts[b - 1])
+}
+
+proof fn rival_is_no_better(
+  labels: [Label],
+  rail: Rail,
+  placed: [Placement],
+  points: [pooling.Point],
+  shifts: [pooling.Value],
+  low: Int,
+  high: Int,
+  to: Int,
+  rival: Rival,
+) {
+  require stand_for(labels, rail, placed, points, shifts),
+    are_packed(rail, placed, shifts, high, to)
+  require rival.is_spaced(rail, placed, low, to)
+  require every nudges: pooling.Nudges {
+    if nudges.are_allowed(shifts, low, high) { nudges.cost(points, shifts, 0, points.size) >= 0 }
+  }
+
+  claim placed.sum(each => rival.loss(labels, rail, each)) >= 0
+
+  nudges = pooling.Nudges { by_point: placed.map(each => rival.nudge(each)) }
+  last = placed.size - 1
+  prove every at, each in placed { nudges.at(at) == rival.nudge(each) }
+  prove every at in 1..placed.size {
+    if shifts[at - 1] == shifts[at] { nudges.at(at - 1) <= nudges.at(at) }
+  } by {
+    rival_shifts_rise(rail, placed, shifts, low, high, to, rival, at - 1, at)
+  }
+
+  prove every at in 0..placed.size {
+    if shifts[at] == low { nudges.at(at) >= 0 }
+  } by {
+    rival_shifts_rise(rail, placed, shifts, low, high, to, rival, 0, at)
+  }
+
+  prove every at in 0..placed.size {
+    if shifts[at] == high { nudges.at(at) <= 0 }
+  } by {
+    rival_shifts_rise(rail, placed, shifts, low, high, to, rival, at, last)
+    prove rival.parts * (placed[last].end - shifts[last] + high) == rival.parts * to
+  }
+
+  prove nudges.are_allowed(shifts, low, high)
+  losses_cover_nudges(labels, rail, placed, points, shifts, rival, nudges, placed.size)
+}
+
+spec fn has_no_better_rival(labels: [Label], rail: Rail, placed: [Placement], held: Size?) -> Bool {
+  every rival: Rival {
+    if rival.is_fair(rail, placed, held) { placed.sum(each => rival.loss(labels, rail, each)) >= 0 }
+  }
+}
+
+proof fn losses_add_up(labels: [Label], rail: Rail, placed: [Placement], rival: Rival) {
+  claim placed.sum(each => rival.loss(labels, rail, each))
+    == placed.sum(each => cost(labels, rail, each.index, rival.start(each), rival.parts))
+      - placed.sum(each => cost(labels, rail, each.index, rival.start_near(each), rival.parts))
+
+  if placed.size > 0 {
+    losses_add_up(labels, rail, placed[..placed.size - 1], rival)
+  }
+}
+
+proof fn unbeaten_is_best(labels: [Label], rail: Rail, placed: [Placement], held: Size?) {
+  require has_no_better_rival(labels, rail, placed, held)
+  claim is_rounded_best(labels, rail, placed, held)
+  claim moves_least(labels, rail, placed, held)
+
+  prove every rival: Rival {
+    if rival.is_fair(rail, placed, held) {
+      placed.sum(each => cost(labels, rail, each.index, rival.start_near(each), rival.parts))
+        <= placed.sum(each => cost(labels, rail, each.index, rival.start(each), rival.parts))
+    }
+  } by {
+    losses_add_up(labels, rail, placed, rival)
+  }
+
+  prove every rival: Rival {
+    if rival.parts == 1 and rival.is_fair(rail, placed, held) {
+      placed.sum(each => cost(labels, rail, each.index, each.start, 1))
+        <= placed.sum(each => cost(labels, rail, each.index, rival.start(each), 1))
+    }
+  } by {
+    sum_same(
+      placed,
+      each => cost(labels, rail, each.index, each.start, 1),
+      each => cost(labels, rail, each.index, rival.start_near(each), rival.parts),
+    )
+    sum_same(
+      placed,
+      each => cost(labels, rail, each.index, rival.start(each), 1),
+      each => cost(labels, rail, each.index, rival.start(each), rival.parts),
+    )
+  }
+}
+
+proof fn rival_keeps_order(rail: Rail, placed: [Placement], rival: Rival, a: Int, b: Int) {
+  require rival.is_spaced(rail, placed, 0, rail.length),
+    every each in placed { each.start <= each.end }
+  require 0 <= a < b < placed.size
+  decreases b
+  claim rival.start(placed[a]) + rival.parts * (placed[a].end - placed[a].start + rail.gap)
+    <= rival.start(placed[b])
+
+  if a < b - 1 {
+    rival_keeps_order(rail, placed, rival, a, b - 1)
+    prove rival.parts * (placed[b - 1].end - placed[b - 1].start + rail.gap) >= 0
+  }
+}
+
+// No rival can pass the held label, so it has to beat each side on that side's own stretch.
+proof fn both_sides_are_unbeaten(
+  labels: [Label],
+  rail: Rail,
+  before: [Placement],
+  pivot: Placement,
+  after: [Placement],
+  rival: Rival,
+) {
+  require is_settled(labels, rail, before, 0, pivot.start - rail.gap)
+  require is_settled(labels, rail, after, pivot.end + rail.gap, rail.length)
+  require every each in before + [pivot] + after { each.start <= each.end }
+  require rival.is_fair(rail, before + [pivot] + after, pivot.index)
+  claim (before + [pivot] + after).sum(each => rival.loss(labels, rail, each)) >= 0
+
+  placed = before + [pivot] + after
+  middle = before.size
+  prove placed[middle] == pivot and rival.start(pivot) == rival.parts * pivot.start
+  prove rival.loss(labels, rail, pivot) == 0
+  prove every at, each in before { each == placed[at] }
+  prove every at, each in after { each == placed[middle + 1 + at] }
+  prove every at, each in before {
+    rival.start(each) + rival.parts * (each.end - each.start)
+      <= rival.parts * (pivot.start - rail.gap)
+  } by {
+    rival_keeps_order(rail, placed, rival, at, middle)
+  }
+
+  prove every at, each in after { rival.parts * (pivot.end + rail.gap) <= rival.start(each) } by {
+    rival_keeps_order(rail, placed, rival, middle, middle + 1 + at)
+  }
+
+  prove rival.is_spaced(rail, before, 0, pivot.start - rail.gap)
+  prove rival.is_spaced(rail, after, pivot.end + rail.gap, rail.length)
+}
+
+// Bringing a fair rival near to ours leaves it fair, so `is_rounded_best` compares real layouts.
+pub proof fn near_is_fair(
+  labels: [Label],
+  rail: Rail,
+  placed: [Placement],
+  held: Size?,
+  rival: Rival,
+  near: Rival,
+) {
+  require are_spaced(labels, rail, placed, 0, rail.length), rival.is_fair(rail, placed, held)
+  require near.parts == rival.parts,
+    every each in placed { near.start(each) == rival.start_near(each) }
+  claim near.is_fair(rail, placed, held)
+
+  parts = rival.parts
+  prove every each in placed {
+    0 <= parts * each.start and parts * each.end <= parts * rail.length
+  }
+
+  prove every at in 1..placed.size {
+    parts * (placed[at - 1].end + rail.gap) <= parts * placed[at].start
+  }
+}
