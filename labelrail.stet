@@ -46,7 +46,10 @@ HeldOffRail is Shown {
 
 // Lays out labels that come in any order. Those with the same target keep the order of the list.
 pub fn spread(labels: [Label], rail: Rail) -> Layout {
+  claim never panics
+  claim terminates
   claim are_spaced(labels, rail, result.placed, 0, rail.length)
+  claim nothing_collides(result.placed)
   claim moves_least(labels, rail, result.placed, none)
   claim is_rounded_best(labels, rail, result.placed, none)
   claim accounts_for_all(labels, result)
@@ -64,6 +67,7 @@ pub fn spread(labels: [Label], rail: Rail) -> Layout {
 
   whole = Stretch { from: 0, to: rail.length + rail.gap }
   layout = arrange(labels, indexes_of(labels), rail, whole)
+  proof spaced_labels_never_collide(labels, rail, layout.placed)
   proof unbeaten_is_best(labels, rail, layout.placed, none)
   Layout { placed: layout.placed, dropped: layout.dropped.sorted() }
 }
@@ -72,6 +76,8 @@ pub fn spread(labels: [Label], rail: Rail) -> Layout {
 // The others can't pass it, so each side of it has only its own room.
 pub fn spread_around(labels: [Label], rail: Rail, held: Size) -> Layout fails HeldOffRail {
   require held < labels.size
+  claim never panics
+  claim terminates
   claim fails == would_hang_off(labels, rail, held)
   claim if succeeds {
     any each in result.placed {
@@ -80,6 +86,7 @@ pub fn spread_around(labels: [Label], rail: Rail, held: Size) -> Layout fails He
   }
 
   claim if succeeds { are_spaced(labels, rail, result.placed, 0, rail.length) }
+  claim if succeeds { nothing_collides(result.placed) }
   claim if succeeds { moves_least(labels, rail, result.placed, held) }
   claim if succeeds { is_rounded_best(labels, rail, result.placed, held) }
   claim if succeeds { accounts_for_all(labels, result) }
@@ -96,11 +103,11 @@ pub fn spread_around(labels: [Label], rail: Rail, held: Size) -> Layout fails He
   pivot = rail.place(labels[held], held, rail.ideal_start(labels[held]))
   if pivot.start < 0 or pivot.end > rail.length { fail HeldOffRail { index: held } }
 
-  indexes = indexes_of(labels)
+  (lower, higher) = split_around(labels, held)
   below = Stretch { from: 0, to: pivot.start }
   above = Stretch { from: pivot.end + rail.gap, to: rail.length + rail.gap }
-  earlier = arrange(labels, indexes.filter(index => precedes(labels, index, held)), rail, below)
-  later = arrange(labels, indexes.filter(index => precedes(labels, held, index)), rail, above)
+  earlier = arrange(labels, lower, rail, below)
+  later = arrange(labels, higher, rail, above)
   spec before = earlier
   spec after = later
   placed = earlier.placed + [pivot] + later.placed
@@ -120,6 +127,7 @@ pub fn spread_around(labels: [Label], rail: Rail, held: Size) -> Layout fails He
     both_sides_are_unbeaten(labels, rail, before.placed, pivot, after.placed, rival)
   }
 
+  proof spaced_labels_never_collide(labels, rail, placed)
   proof unbeaten_is_best(labels, rail, placed, held)
 
   Layout { placed, dropped: (earlier.dropped + later.dropped).sorted() }
@@ -132,6 +140,25 @@ fn indexes_of(labels: [Label]) -> List<Size> {
   }
 
   List.filled_by(labels.size, index => Size(index))
+}
+
+// The indexes of the labels that come before the held one, and of those that come after it.
+fn split_around(labels: [Label], held: Size) -> (List<Size>, List<Size>) {
+  proved require held < labels.size
+  claim are_either_side(labels, held, result.0, result.1, labels.size)
+
+  var lower = List<Size>(), higher = List<Size>()
+  for index in 0..labels.size {
+    invariant are_either_side(labels, held, lower, higher, index)
+
+    if precedes(labels, index, held) {
+      lower.push(index)
+    } else if index != held {
+      higher.push(index)
+    }
+  }
+
+  (lower, higher)
 }
 
 // Places as many of the labels at `indexes` as fit in a stretch.
@@ -155,6 +182,9 @@ fn arrange(labels: [Label], indexes: [Size], rail: Rail, stretch: Stretch) -> La
   spec chosen = choice
   var order = choice.kept
   order.sort_with((a, b) => precedes(labels, a, b))
+  prove is_permutation(order, chosen.kept) and every index in order { index < labels.size }
+  proof has_no_repeats(order)
+  prove every at in 1..order.size { not comes_before(labels, order[at], order[at - 1]) }
   placed = settle(labels, order, rail, stretch)
 
   prove every index in chosen.dropped {
@@ -187,7 +217,7 @@ fn Rail.ideal_start(self, label: Label) -> Int {
   }
 }
 
-fn Rail.place(self, label: Label, index: Size, start: Int) -> Placement {
+fn Rail.place(self, label: Label, index: Size, start: pooling.Value) -> Placement {
   movement = start - @ideal_start(label)
   connector = Connector { from: label.target, to: label.target + movement }
   Placement { index, start, end: start + label.size, connector }

@@ -23,6 +23,7 @@ fn choose(labels: [Label], indexes: [Size], rail: Rail, room: Int) -> Choice {
   var ranked = copy indexes
   ranked.sort_with((a, b) => outranks(labels, a, b))
 
+  proof has_no_repeats(ranked)
   prove every b in 0..ranked.size {
     every a in 0..b { matters_more(labels, ranked[a], ranked[b]) }
   }

@@ -29,3 +29,45 @@ proof fn same_room_ahead(
     each => room_ahead(labels, rail, each, dropped),
   )
 }
+
+proof fn spaced_labels_never_collide(labels: [Label], rail: Rail, placed: [Placement]) {
+  require are_spaced(labels, rail, placed, 0, rail.length)
+  claim nothing_collides(placed)
+
+  prove every b in 0..placed.size {
+    every a in 0..b { is_clear_of(placed[a], placed[b]) }
+  } by {
+    clear_of_all_before(labels, rail, placed, b)
+  }
+}
+
+proof fn clear_of_all_before(labels: [Label], rail: Rail, placed: [Placement], b: Int) {
+  require are_spaced(labels, rail, placed, 0, rail.length), 0 <= b < placed.size
+  decreases b
+  claim every a in 0..b { is_clear_of(placed[a], placed[b]) }
+
+  if b > 0 { clear_of_all_before(labels, rail, placed, b - 1) }
+}
+
+proof fn has_no_repeats(indexes: [Size]) {
+  require every index: Size { indexes.count_of(index) <= 1 }
+  claim every b in 0..indexes.size {
+    every a in 0..b { indexes[a] != indexes[b] }
+  }
+}
+
+// The two lists sort the first `count` labels by their side of the held one.
+spec fn are_either_side(
+  labels: [Label],
+  held: Size,
+  lower: [Size],
+  higher: [Size],
+  count: Int,
+) -> Bool {
+  (every index in lower { index < count and comes_before(labels, index, held) })
+    and (every index in higher { index < count and comes_before(labels, held, index) })
+    and every index: Size {
+      lower.count_of(index) + higher.count_of(index)
+        == if index < count and index != held { 1 } else { 0 }
+    }
+}

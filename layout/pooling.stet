@@ -4,12 +4,17 @@
 part pooling_proof
 
 // The limits keep the sums in an i128, however many points there are.
-pub type Value = Int where -3_000_000_000_000 <= it <= 3_000_000_000_000
-pub type Weight = Int where 1 <= it <= 10_000_000_000
+const max_value = 3_000_000_000_000
+const max_weight = 10_000_000_000
+
+pub type Value = Int where -max_value <= it <= max_value
+pub type Weight = Int where 1 <= it <= max_weight
 pub data Point { value: Value, weight: Weight }
 
 // The points in from..to, which share one level. `total` is the sum of their weighted values.
 type Block { from: Size, to: Size, weight: i128, total: i128, level: Value }
+  claim 1 <= @weight <= (@to - @from) * max_weight
+  claim -max_value * @weight <= @total <= max_value * @weight
 
 // Returns a level in low..=high for each point. It's the exact best fit, with each level rounded to
 // the nearest whole number, and a half rounded up.
@@ -83,15 +88,18 @@ fn Block.single(at: Size, point: Point) -> Block {
 }
 
 fn Block.merged_with(self, next: Block) -> Block {
+  proved require @to == next.from, next.to <= 1 << 48
+
   weight = @weight + next.weight
   total = @total + next.total
   Block { from: @from, to: next.to, weight, total, level: Int(rounded_mean(total, weight)) }
 }
 
 fn rounded_mean(total: i128, weight: i128) -> i128 {
-  claim if weight > 0 {
-    (2 * result - 1) * weight <= 2 * total < (2 * result + 1) * weight
-  }
+  proved require 1 <= weight <= (1 << 48) * max_weight
+  proved require -max_value * weight <= total <= max_value * weight
+  claim (2 * result - 1) * weight <= 2 * total < (2 * result + 1) * weight
+  claim -max_value <= result <= max_value
 
   (2 * total + weight).floor_div(2 * weight)
 }

@@ -40,6 +40,19 @@ spec fn are_spaced(labels: [Label], rail: Rail, placed: [Placement], from: Int, 
     }
 }
 
+// No label covers any other, and no two connectors cross, whether or not they're neighbors.
+spec fn nothing_collides(placed: [Placement]) -> Bool {
+  every b in 0..placed.size {
+    every a in 0..b { is_clear_of(placed[a], placed[b]) }
+  }
+}
+
+spec fn is_clear_of(first: Placement, second: Placement) -> Bool {
+  first.end <= second.start
+    and first.connector.from <= second.connector.from
+    and first.connector.to <= second.connector.to
+}
+
 spec fn mentions(layout: Layout, index: Size) -> Int {
   layout.placed.map(each => each.index).count_of(index) + layout.dropped.count_of(index)
 }

@@ -49,9 +49,17 @@ fn settle(labels: [Label], order: [Size], rail: Rail, stretch: Stretch) -> List<
   }
 
   shifts = pooling.fit(wanted, stretch.from, stretch.to - packed_size)
-  placed = List.filled_by(order.size, at => {
-    rail.place(labels[order[at]], order[at], packed_starts[at] + shifts[at])
-  })
+  var placed = List<Placement>()
+  for at, index in order {
+    invariant placed.size == at
+    invariant every done in 0..at {
+      placed[done].index == order[done]
+        and placed[done].start == packed_starts[done] + shifts[done]
+        and is_true_to_label(labels, rail, placed[done])
+    }
+
+    placed.push(rail.place(labels[index], index, packed_starts[at] + shifts[at]))
+  }
 
   spec high = stretch.to - packed_size
   spec end = stretch.to - rail.gap
