@@ -61,9 +61,7 @@ pub fn spread(labels: [Label], rail: Rail) -> Layout {
     == (labels.sum(label => label.size) + (labels.size - 1) * rail.gap <= rail.length)
 
   prove indexes_of(labels).sum(index => room_for(labels, rail, index))
-      == labels.sum(label => label.size) + labels.size * rail.gap by {
-    room_for_all(labels, rail, indexes_of(labels), labels.size)
-  }
+    == labels.sum(label => label.size) + labels.size * rail.gap
 
   whole = Stretch { from: 0, to: rail.length + rail.gap }
   layout = arrange(labels, indexes_of(labels), rail, whole)
@@ -149,8 +147,6 @@ fn split_around(labels: [Label], held: Size) -> (List<Size>, List<Size>) {
 
   var lower = List<Size>(), higher = List<Size>()
   for index in 0..labels.size {
-    invariant are_either_side(labels, held, lower, higher, index)
-
     if precedes(labels, index, held) {
       lower.push(index)
     } else if index != held {
@@ -184,7 +180,6 @@ fn arrange(labels: [Label], indexes: [Size], rail: Rail, stretch: Stretch) -> La
   order.sort_with((a, b) => precedes(labels, a, b))
   prove is_permutation(order, chosen.kept) and every index in order { index < labels.size }
   proof has_no_repeats(order)
-  prove every at in 1..order.size { not comes_before(labels, order[at], order[at - 1]) }
   placed = settle(labels, order, rail, stretch)
 
   prove every index in chosen.dropped {

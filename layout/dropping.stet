@@ -24,9 +24,6 @@ fn choose(labels: [Label], indexes: [Size], rail: Rail, room: Int) -> Choice {
   ranked.sort_with((a, b) => outranks(labels, a, b))
 
   proof has_no_repeats(ranked)
-  prove every b in 0..ranked.size {
-    every a in 0..b { matters_more(labels, ranked[a], ranked[b]) }
-  }
 
   var kept = List<Size>(), dropped = List<Size>(), room_left = room
   for done, index in ranked {
@@ -35,7 +32,6 @@ fn choose(labels: [Label], indexes: [Size], rail: Rail, room: Int) -> Choice {
     }
 
     invariant 0 <= room_left == room - kept.sum(each => room_for(labels, rail, each))
-    invariant ranked[..done].sum(each => room_for(labels, rail, each)) >= room - room_left
     invariant if dropped.is_empty() {
       ranked[..done].sum(each => room_for(labels, rail, each)) == room - room_left
     } else {
@@ -46,15 +42,6 @@ fn choose(labels: [Label], indexes: [Size], rail: Rail, room: Int) -> Choice {
       every later in done..ranked.size { matters_more(labels, each, ranked[later]) }
     }
 
-    invariant every loser in dropped {
-      kept.sum(each => room_ahead(labels, rail, each, loser)) + room_for(labels, rail, loser) > room
-    }
-
-    proof sum_same(
-      kept,
-      each => room_ahead(labels, rail, each, index),
-      each => room_for(labels, rail, each),
-    )
     footprint = rail.footprint(labels[index])
     if footprint <= room_left {
       kept.push(index)

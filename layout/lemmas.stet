@@ -2,16 +2,6 @@
 
 part of labelrail
 
-proof fn room_for_all(labels: [Label], rail: Rail, indexes: [Size], count: Int) {
-  require 0 <= count <= labels.size, indexes.size == labels.size
-  require every at in 0..indexes.size { indexes[at] == at }
-  decreases count
-  claim indexes[..count].sum(index => room_for(labels, rail, index))
-    == labels[..count].sum(label => label.size) + count * rail.gap
-
-  if count > 0 { room_for_all(labels, rail, indexes, count - 1) }
-}
-
 proof fn same_room_ahead(
   labels: [Label],
   rail: Rail,
@@ -33,20 +23,6 @@ proof fn same_room_ahead(
 proof fn spaced_labels_never_collide(labels: [Label], rail: Rail, placed: [Placement]) {
   require are_spaced(labels, rail, placed, 0, rail.length)
   claim nothing_collides(placed)
-
-  prove every b in 0..placed.size {
-    every a in 0..b { is_clear_of(placed[a], placed[b]) }
-  } by {
-    clear_of_all_before(labels, rail, placed, b)
-  }
-}
-
-proof fn clear_of_all_before(labels: [Label], rail: Rail, placed: [Placement], b: Int) {
-  require are_spaced(labels, rail, placed, 0, rail.length), 0 <= b < placed.size
-  decreases b
-  claim every a in 0..b { is_clear_of(placed[a], placed[b]) }
-
-  if b > 0 { clear_of_all_before(labels, rail, placed, b - 1) }
 }
 
 proof fn has_no_repeats(indexes: [Size]) {

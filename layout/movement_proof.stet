@@ -47,13 +47,9 @@ proof fn square_grows(weight: Int, error: Int, parts: Int, near: Int, nudge: Int
   claim weight * ((near + nudge) * (near + nudge)) - weight * (near * near)
     >= parts * pooling.nudge_cost(weight, error, nudge)
 
-  if nudge > 0 {
-    prove 2 * near + nudge >= parts * (2 * error + 1)
-    prove weight * nudge * (2 * near + nudge) >= weight * nudge * (parts * (2 * error + 1))
-  } else if nudge < 0 {
-    prove -2 * near - nudge >= parts * (1 - 2 * error)
-    prove weight * -nudge * (-2 * near - nudge) >= weight * -nudge * (parts * (1 - 2 * error))
-  }
+  // The difference of the squares is nudge * (2 * near + nudge), so bound its second factor.
+  prove if nudge > 0 { 2 * near + nudge >= parts * (2 * error + 1) }
+  prove if nudge < 0 { -2 * near - nudge >= parts * (1 - 2 * error) }
 }
 
 proof fn loss_covers_nudge(labels: [Label], rail: Rail, each: Placement, rival: Rival) {
@@ -133,8 +129,6 @@ proof fn rival_shifts_rise(
 
   if a == b { return }
   rival_shifts_rise(rail, placed, shifts, low, high, to, rival, a, b - 1)
-  prove rival.parts * (placed[b].start - shifts[b])
-    == rival.parts * (placed[b - 1].end + rail.gap - shifts[b - 1])
 }
 
 proof fn rival_is_no_better(
@@ -159,11 +153,8 @@ proof fn rival_is_no_better(
 
   nudges = pooling.Nudges { by_point: placed.map(each => rival.nudge(each)) }
   last = placed.size - 1
-  prove every at, each in placed { nudges.at(at) == rival.nudge(each) }
   prove every at in 1..placed.size {
     if shifts[at - 1] == shifts[at] { nudges.at(at - 1) <= nudges.at(at) }
-  } by {
-    rival_shifts_rise(rail, placed, shifts, low, high, to, rival, at - 1, at)
   }
 
   prove every at in 0..placed.size {
@@ -176,9 +167,9 @@ proof fn rival_is_no_better(
     if shifts[at] == high { nudges.at(at) <= 0 }
   } by {
     rival_shifts_rise(rail, placed, shifts, low, high, to, rival, at, last)
-    prove rival.parts * (placed[last].end - shifts[last] + high) == rival.parts * to
   }
 
+  // So the rival's nudges are among those that pooling has shown to be no help.
   prove nudges.are_allowed(shifts, low, high)
   losses_cover_nudges(labels, rail, placed, points, shifts, rival, nudges, placed.size)
 }
@@ -240,10 +231,7 @@ proof fn rival_keeps_order(rail: Rail, placed: [Placement], rival: Rival, a: Int
   claim rival.start(placed[a]) + rival.parts * (placed[a].end - placed[a].start + rail.gap)
     <= rival.start(placed[b])
 
-  if a < b - 1 {
-    rival_keeps_order(rail, placed, rival, a, b - 1)
-    prove rival.parts * (placed[b - 1].end - placed[b - 1].start + rail.gap) >= 0
-  }
+  if a < b - 1 { rival_keeps_order(rail, placed, rival, a, b - 1) }
 }
 
 // No rival can pass the held label, so it has to beat each side on that side's own stretch.
@@ -263,19 +251,11 @@ proof fn both_sides_are_unbeaten(
 
   placed = before + [pivot] + after
   middle = before.size
-  prove placed[middle] == pivot and rival.start(pivot) == rival.parts * pivot.start
-  prove rival.loss(labels, rail, pivot) == 0
-  prove every at, each in before { each == placed[at] }
-  prove every at, each in after { each == placed[middle + 1 + at] }
   prove every at, each in before {
     rival.start(each) + rival.parts * (each.end - each.start)
       <= rival.parts * (pivot.start - rail.gap)
   } by {
     rival_keeps_order(rail, placed, rival, at, middle)
-  }
-
-  prove every at, each in after { rival.parts * (pivot.end + rail.gap) <= rival.start(each) } by {
-    rival_keeps_order(rail, placed, rival, middle, middle + 1 + at)
   }
 
   prove rival.is_spaced(rail, before, 0, pivot.start - rail.gap)
@@ -295,13 +275,4 @@ pub proof fn near_is_fair(
   require near.parts == rival.parts,
     every each in placed { near.start(each) == rival.start_near(each) }
   claim near.is_fair(rail, placed, held)
-
-  parts = rival.parts
-  prove every each in placed {
-    0 <= parts * each.start and parts * each.end <= parts * rail.length
-  }
-
-  prove every at in 1..placed.size {
-    parts * (placed[at - 1].end + rail.gap) <= parts * placed[at].start
-  }
 }

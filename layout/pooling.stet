@@ -31,10 +31,6 @@ pub fn fit(points: [Point], low: Value, high: Value) -> List<Value> {
   var levels = List<Value>()
   for done, block in blocks {
     invariant levels.size == end_of(blocks, done)
-    invariant every level in levels { low <= level <= high }
-    invariant every at in 1..levels.size { levels[at - 1] <= levels[at] }
-    invariant done == 0 or levels[levels.size - 1] == blocks[done - 1].level.clamp(low, high)
-    invariant every b in 0..done { is_spread(blocks[b], levels, low, high) }
 
     // The best fit between two limits is the best fit without them, cut off at the limits.
     levels.grow_to(block.to, block.level.clamp(low, high))

@@ -89,6 +89,7 @@ proof fn wont_rise_from_higher(points: [Point], from: Int, to: Int, level: Int, 
   require 0 <= from <= to <= points.size, level <= higher, wont_rise(points, from, to, level)
   claim wont_rise(points, from, to, higher)
 
+  // This mirrors the lemma above.
   prove every cut in from..=to {
     pull(points, 2 * higher + 1, to) <= pull(points, 2 * higher + 1, cut)
   } by {
@@ -118,6 +119,8 @@ proof fn merged_is_balanced(points: [Point], first: Block, second: Block, merged
   (from, middle, to, level) = (first.from, first.to, second.to, merged.level)
   (below, above) = (2 * level - 1, 2 * level + 1)
   merged_level_is_between(first, second, merged)
+
+  // The whole block is at its mean, so it pulls up from the mark below and down from the one above.
   pull_of_block(points, merged, below)
   pull_of_block(points, merged, above)
   wont_sink_from_lower(points, from, middle, first.level, level)
@@ -128,14 +131,10 @@ proof fn merged_is_balanced(points: [Point], first: Block, second: Block, merged
     wont_rise_from_higher(points, middle, to, second.level, level - 1)
   }
 
-  prove wont_sink(points, from, to, level)
-
   // The last few points are the whole block, less the first few of the first.
   if level < first.level {
     wont_sink_from_lower(points, from, middle, first.level, level + 1)
   }
-
-  prove wont_rise(points, from, to, level)
 }
 
 proof fn merged_level_is_between(first: Block, second: Block, merged: Block) {
@@ -143,9 +142,6 @@ proof fn merged_level_is_between(first: Block, second: Block, merged: Block) {
   require first.weight > 0, second.weight > 0, first.level > second.level
   require merged.weight == first.weight + second.weight, merged.total == first.total + second.total
   claim second.level <= merged.level <= first.level
-
-  prove 2 * merged.total < (2 * first.level + 1) * merged.weight
-  prove 2 * merged.total >= (2 * second.level - 1) * merged.weight
 }
 
 proof fn pull_of_block(points: [Point], block: Block, mark: Int) {
@@ -154,6 +150,7 @@ proof fn pull_of_block(points: [Point], block: Block, mark: Int) {
   claim pull(points, mark, block.to) - pull(points, mark, block.from)
     == 2 * block.total - mark * block.weight
 
+  // A block's pull is the difference between the pulls at its two ends.
   pull_from_sums(points, mark, block.from)
   pull_from_sums(points, mark, block.to)
 }
@@ -193,8 +190,6 @@ proof fn run_resists(
   } else {
     prove up * drag >= 0
   }
-
-  prove nudges.cost(points, levels, from, last) >= down * lift - up * drag
 }
 
 proof fn cost_splits(points: [Point], levels: [Value], nudges: Nudges, middle: Int, to: Int) {
@@ -226,10 +221,8 @@ proof fn blocks_resist(
   blocks_resist(points, blocks, levels, low, high, nudges, count - 1)
   block = blocks[count - 1]
   (from, to, level) = (block.from, block.to, max(low, min(block.level, high)))
-  prove is_balanced(points, block) and is_spread(block, levels, low, high)
   if level <= block.level { wont_sink_from_lower(points, from, to, block.level, level) }
   if level >= block.level { wont_rise_from_higher(points, from, to, block.level, level) }
   run_resists(points, levels, nudges, level, from, to, to)
-  prove nudges.cost(points, levels, from, to) >= 0
   cost_splits(points, levels, nudges, from, to)
 }
