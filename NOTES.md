@@ -12,3 +12,8 @@
 4. The label that I hold is shown, exactly at its target.
 5. Nothing is dropped if everything fits, and no label is dropped to make room for a less important one.
 6. No label goes missing: each is either placed or reported as dropped, once.
+
+## Other rules
+- The center of a label with an odd size is its middle unit: one of size 5 with its target at 50 covers 48 to 53.
+- A label of size 0 is allowed, and still keeps the gap from its neighbors.
+- An importance of 0 isn't allowed, since such a label would have no best place.

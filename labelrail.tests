@@ -129,3 +129,12 @@ test "a label can be held against either end of the rail, but not past it" {
 }
 
 expect "{HeldOffRail { index: 3 }}" == "label 3 can't be held, as it would hang off the rail"
+
+test "the README's example" {
+  labels = [label(40, 20, 3), label(46, 20, 2), label(70, 20, 2), label(50, 40)]
+  rail = Rail { length: 100, gap: 2 }
+  layout = spread(labels, rail)
+  expect layout.starts() == [(0, 21), (1, 43), (2, 65)]
+  expect layout.dropped == [3]
+  expect spread_around(labels, rail, 1).starts() == [(0, 14), (1, 36), (2, 60)]
+}
