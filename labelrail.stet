@@ -5,6 +5,10 @@
 
 pub module
 
+// A program that adds the package goes by these lines, and not by each function's claims.
+must not panic
+must terminate
+
 part layout/dropping, layout/lemmas, layout/movement_proof, layout/rules, layout/settling
 
 import ./layout/pooling

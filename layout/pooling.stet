@@ -74,6 +74,8 @@ fn pool(points: [Point]) -> List<Block> {
 }
 
 fn Block.single(at: Size, point: Point) -> Block {
+  proved require at < 1 << 48
+
   Block {
     from: at,
     to: at + 1,
