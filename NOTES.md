@@ -10,7 +10,7 @@
 2. No two labels are closer than the gap I asked for, and none hangs off the rail.
 3. My labels move as little as they can: their weighted squared movement is the smallest possible, before rounding.
 4. The label that I hold is shown, exactly at its target.
-5. Nothing is dropped if everything fits, and no label is dropped to make room for a less important one.
+5. Nothing is dropped if everything fits, and no label is dropped to make room for a less important one, unless I hold that one. With a held label, everything fits when the labels before it fit between it and the start of the rail, and those after it between it and the end, each with one gap. Room on one side is no help to the other.
 6. No label goes missing: each is either placed or reported as dropped, once.
 
 ## Other rules

@@ -102,6 +102,10 @@ pub fn spread_around(labels: [Label], rail: Rail, held: Size) -> Layout fails He
     }
   }
 
+  claim if succeeds {
+    result.dropped.is_empty() == all_fit_around(labels, rail, held)
+  }
+
   pivot = rail.place(labels[held], held, rail.ideal_start(labels[held]))
   if pivot.start < 0 or pivot.end > rail.length { fail HeldOffRail { index: held } }
 
@@ -148,9 +152,14 @@ fn indexes_of(labels: [Label]) -> List<Size> {
 fn split_around(labels: [Label], held: Size) -> (List<Size>, List<Size>) {
   proved require held < labels.size
   claim are_either_side(labels, held, result.0, result.1, labels.size)
+  claim every rail: Rail {
+    take_their_room(labels, rail, held, result.0, result.1, labels.size)
+  }
 
   var lower = List<Size>(), higher = List<Size>()
   for index in 0..labels.size {
+    invariant every rail: Rail { take_their_room(labels, rail, held, lower, higher, index) }
+
     if precedes(labels, index, held) {
       lower.push(index)
     } else if index != held {

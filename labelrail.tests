@@ -119,6 +119,20 @@ test "only the crowded side of the held label loses any" {
   expect layout.starts() == [(1, 1), (2, 15), (3, 85)]
 }
 
+test "labels can fill both sides of the held one exactly, and one unit less drops from that side" {
+  (first, last) = (label(0, 38), label(100, 48))
+  rail = Rail { length: 100, gap: 2 }
+  expect spread_around([first, label(45, 10), last], rail, 1).starts() == [(0, 0), (1, 40), (2, 52)]
+  expect spread_around([first, label(44, 10), last], rail, 1).dropped == [0]
+  expect spread_around([first, label(46, 10), last], rail, 1).dropped == [2]
+}
+
+test "a hold can drop a label that would fit on the rail without it" {
+  labels = [label(10, 10), label(12, 10)]
+  expect spread(labels, plain_rail).dropped.is_empty()
+  expect spread_around(labels, plain_rail, 1).dropped == [0]
+}
+
 test "a label can be held against either end of the rail, but not past it" {
   rail = Rail { length: 100, gap: 4 }
   expect spread_around([label(5, 10)], rail, 0).starts() == [(0, 0)]

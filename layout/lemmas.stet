@@ -47,3 +47,18 @@ spec fn are_either_side(
         == if index < count and index != held { 1 } else { 0 }
     }
 }
+
+// The two lists need the room that the first `count` labels take on each side of the held one.
+spec fn take_their_room(
+  labels: [Label],
+  rail: Rail,
+  held: Size,
+  lower: [Size],
+  higher: [Size],
+  count: Int,
+) -> Bool {
+  lower.sum(index => room_for(labels, rail, index))
+      == range_list(0, count).sum(index => room_before(labels, rail, index, held))
+    and higher.sum(index => room_for(labels, rail, index))
+      == range_list(0, count).sum(index => room_after(labels, rail, index, held))
+}

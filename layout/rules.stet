@@ -69,6 +69,24 @@ spec fn would_hang_off(labels: [Label], rail: Rail, index: Int) -> Bool {
   start < 0 or start + size_of(labels, index) > rail.length
 }
 
+// The room that the label at `index` takes from the part of the rail before the held one.
+spec fn room_before(labels: [Label], rail: Rail, index: Int, held: Int) -> Int {
+  if comes_before(labels, index, held) { room_for(labels, rail, index) } else { 0 }
+}
+
+spec fn room_after(labels: [Label], rail: Rail, index: Int, held: Int) -> Int {
+  if comes_before(labels, held, index) { room_for(labels, rail, index) } else { 0 }
+}
+
+// The labels on each side of the held one fit between it and that end of the rail, with a gap each.
+spec fn all_fit_around(labels: [Label], rail: Rail, held: Int) -> Bool {
+  start = target_of(labels, held) - anchor_offset(labels, rail, held)
+  end = start + size_of(labels, held)
+  indexes = range_list(0, labels.size)
+  indexes.sum(index => room_before(labels, rail, index, held)) <= start
+    and indexes.sum(index => room_after(labels, rail, index, held)) <= rail.length - end
+}
+
 spec fn importance_of(labels: [Label], index: Int) -> Int {
   claim result >= 0
 

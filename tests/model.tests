@@ -73,6 +73,7 @@ fn Question.check_drops(self, layout: Layout) {
   shown = layout.placed.map(placement => placement.index)
   expect (shown + layout.dropped).sorted() == List.filled_by(@labels.size, index => Size(index))
   expect layout.dropped.is_sorted()
+  expect layout.dropped.is_empty() == @can_fit(shown + layout.dropped)
 
   for dropped in layout.dropped {
     expect @held != dropped
