@@ -9,7 +9,8 @@ pub module
 must not panic
 must terminate
 
-part layout/dropping, layout/lemmas, layout/movement_proof, layout/rules, layout/settling
+part layout/dropping, layout/fitting_proof, layout/lemmas, layout/movement_proof
+part layout/rules, layout/settling
 
 import ./layout/pooling
 
@@ -61,9 +62,10 @@ pub fn spread(labels: [Label], rail: Rail) -> Layout {
     is_crowded_out(labels, rail, result.placed, index, rail.length)
   }
 
-  claim result.dropped.is_empty()
-    == (labels.sum(label => label.size) + (labels.size - 1) * rail.gap <= rail.length)
+  claim result.dropped.is_empty() == all_fit(labels, rail)
+  claim drops_only_if_forced(labels, rail, result, none)
 
+  proof no_layout_needs_less_room(labels, rail)
   prove indexes_of(labels).sum(index => room_for(labels, rail, index))
     == labels.sum(label => label.size) + labels.size * rail.gap
 
@@ -105,6 +107,10 @@ pub fn spread_around(labels: [Label], rail: Rail, held: Size) -> Layout fails He
   claim if succeeds {
     result.dropped.is_empty() == all_fit_around(labels, rail, held)
   }
+
+  claim if succeeds { drops_only_if_forced(labels, rail, result, held) }
+
+  proof no_hold_needs_less_room(labels, rail, held)
 
   pivot = rail.place(labels[held], held, rail.ideal_start(labels[held]))
   if pivot.start < 0 or pivot.end > rail.length { fail HeldOffRail { index: held } }

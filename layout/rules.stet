@@ -69,6 +69,11 @@ spec fn would_hang_off(labels: [Label], rail: Rail, index: Int) -> Bool {
   start < 0 or start + size_of(labels, index) > rail.length
 }
 
+// The labels fit end to end, with a gap between each pair of neighbors.
+spec fn all_fit(labels: [Label], rail: Rail) -> Bool {
+  labels.sum(label => label.size) + (labels.size - 1) * rail.gap <= rail.length
+}
+
 // The room that the label at `index` takes from the part of the rail before the held one.
 spec fn room_before(labels: [Label], rail: Rail, index: Int, held: Int) -> Int {
   if comes_before(labels, index, held) { room_for(labels, rail, index) } else { 0 }
@@ -85,6 +90,22 @@ spec fn all_fit_around(labels: [Label], rail: Rail, held: Int) -> Bool {
   indexes = range_list(0, labels.size)
   indexes.sum(index => room_before(labels, rail, index, held)) <= start
     and indexes.sum(index => room_after(labels, rail, index, held)) <= rail.length - end
+}
+
+// It's a way to show every label: in order, apart, on the rail and with any held one on its target.
+spec fn shows_all(labels: [Label], rail: Rail, placed: [Placement], held: Size?) -> Bool {
+  is_permutation(placed.map(each => Int(each.index)), range_list(0, labels.size))
+    and are_spaced(labels, rail, placed, 0, rail.length)
+    and every each in placed {
+      held != each.index or each.connector.to == each.connector.from
+    }
+}
+
+// Nothing is dropped if there's any way at all to show every label. This counts no room, so it
+// can't share a mistake with the sums that say what fits.
+spec fn drops_only_if_forced(labels: [Label], rail: Rail, layout: Layout, held: Size?) -> Bool {
+  layout.dropped.is_empty()
+    or every other: List<Placement> { not shows_all(labels, rail, other, held) }
 }
 
 spec fn importance_of(labels: [Label], index: Int) -> Int {
