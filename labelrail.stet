@@ -56,6 +56,7 @@ pub fn spread(labels: [Label], rail: Rail) -> Layout {
   claim are_spaced(labels, rail, result.placed, 0, rail.length)
   claim nothing_collides(result.placed)
   claim moves_least(labels, rail, result.placed, none)
+  claim is_last_of_equals(labels, rail, result.placed, none)
   claim is_rounded_best(labels, rail, result.placed, none)
   claim accounts_for_all(labels, result)
   claim every index in result.dropped {
@@ -92,6 +93,7 @@ pub fn spread_around(labels: [Label], rail: Rail, held: Size) -> Layout fails He
   claim if succeeds { are_spaced(labels, rail, result.placed, 0, rail.length) }
   claim if succeeds { nothing_collides(result.placed) }
   claim if succeeds { moves_least(labels, rail, result.placed, held) }
+  claim if succeeds { is_last_of_equals(labels, rail, result.placed, held) }
   claim if succeeds { is_rounded_best(labels, rail, result.placed, held) }
   claim if succeeds { accounts_for_all(labels, result) }
   claim if succeeds {
@@ -134,7 +136,7 @@ pub fn spread_around(labels: [Label], rail: Rail, held: Size) -> Layout fails He
   prove every index in after.dropped { is_crowded_out_beside(labels, rail, placed, index, middle) }
 
   prove every rival: Rival {
-    if rival.is_fair(rail, placed, held) { placed.sum(each => rival.loss(labels, rail, each)) >= 0 }
+    if rival.is_fair(rail, placed, held) { rival.is_beaten(labels, rail, placed) }
   } by {
     both_sides_are_unbeaten(labels, rail, before.placed, pivot, after.placed, rival)
   }

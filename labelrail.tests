@@ -29,6 +29,16 @@ test "a more important label moves less" {
   expect spread([label(50, 10, 9), label(50, 10)], plain_rail).starts() == [(0, 44), (1, 54)]
 }
 
+test "of two layouts that cost the same, it's the one further along the rail" {
+  // Starts of 44 and 54 would cost as much, with the first label moving in place of the second.
+  rail = Rail { length: 100, anchor: :start }
+  expect spread([label(45, 10), label(54, 10)], rail).starts() == [(0, 45), (1, 55)]
+
+  // Each side of a held label has a tie of its own.
+  labels = [label(10, 10), label(19, 10), label(45, 10), label(70, 10), label(79, 10)]
+  expect spread_around(labels, rail, 2).starts() == [(0, 10), (1, 20), (2, 45), (3, 70), (4, 80)]
+}
+
 test "a block that grows takes in its neighbor" {
   labels = [label(38, 10), label(50, 10), label(50, 10)]
   expect spread(labels, plain_rail).starts() == [(0, 31), (1, 41), (2, 51)]

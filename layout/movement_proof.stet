@@ -12,12 +12,16 @@ spec fn Rival.loss(self, labels: [Label], rail: Rail, each: Placement) -> Int {
 
 spec fn Rival.nudge(self, each: Placement) -> Int { @start(each) - @start_near(each) }
 
+// It gains nothing, and loses something if it has any label more than half a unit after ours.
+spec fn Rival.is_beaten(self, labels: [Label], rail: Rail, placed: [Placement]) -> Bool {
+  loss = placed.sum(each => @loss(labels, rail, each))
+  loss >= 0 and every each in placed { loss >= @nudge(each) }
+}
+
 spec fn is_settled(labels: [Label], rail: Rail, placed: [Placement], from: Int, to: Int) -> Bool {
   opaque
   every rival: Rival {
-    if rival.is_spaced(rail, placed, from, to) {
-      placed.sum(each => rival.loss(labels, rail, each)) >= 0
-    }
+    if rival.is_spaced(rail, placed, from, to) { rival.is_beaten(labels, rail, placed) }
   }
 }
 
@@ -146,10 +150,10 @@ proof fn rival_is_no_better(
     are_packed(rail, placed, shifts, high, to)
   require rival.is_spaced(rail, placed, low, to)
   require every nudges: pooling.Nudges {
-    if nudges.are_allowed(shifts, low, high) { nudges.cost(points, shifts, 0, points.size) >= 0 }
+    if nudges.are_allowed(shifts, low, high) { nudges.are_no_help(points, shifts, points.size) }
   }
 
-  claim placed.sum(each => rival.loss(labels, rail, each)) >= 0
+  claim rival.is_beaten(labels, rail, placed)
 
   nudges = pooling.Nudges { by_point: placed.map(each => rival.nudge(each)) }
   last = placed.size - 1
@@ -172,11 +176,14 @@ proof fn rival_is_no_better(
   // So the rival's nudges are among those that pooling has shown to be no help.
   prove nudges.are_allowed(shifts, low, high)
   losses_cover_nudges(labels, rail, placed, points, shifts, rival, nudges, placed.size)
+  total = nudges.cost(points, shifts, 0, placed.size)
+  prove rival.parts * total >= total
+  prove every at, each in placed { total >= rival.nudge(each) } by { prove total >= nudges.at(at) }
 }
 
 spec fn has_no_better_rival(labels: [Label], rail: Rail, placed: [Placement], held: Size?) -> Bool {
   every rival: Rival {
-    if rival.is_fair(rail, placed, held) { placed.sum(each => rival.loss(labels, rail, each)) >= 0 }
+    if rival.is_fair(rail, placed, held) { rival.is_beaten(labels, rail, placed) }
   }
 }
 
@@ -194,6 +201,7 @@ proof fn unbeaten_is_best(labels: [Label], rail: Rail, placed: [Placement], held
   require has_no_better_rival(labels, rail, placed, held)
   claim is_rounded_best(labels, rail, placed, held)
   claim moves_least(labels, rail, placed, held)
+  claim is_last_of_equals(labels, rail, placed, held)
 
   prove every rival: Rival {
     if rival.is_fair(rail, placed, held) {
@@ -210,17 +218,26 @@ proof fn unbeaten_is_best(labels: [Label], rail: Rail, placed: [Placement], held
         <= placed.sum(each => cost(labels, rail, each.index, rival.start(each), 1))
     }
   } by {
-    sum_same(
-      placed,
-      each => cost(labels, rail, each.index, each.start, 1),
-      each => cost(labels, rail, each.index, rival.start_near(each), rival.parts),
-    )
-    sum_same(
-      placed,
-      each => cost(labels, rail, each.index, rival.start(each), 1),
-      each => cost(labels, rail, each.index, rival.start(each), rival.parts),
-    )
+    whole_loss(labels, rail, placed, rival)
   }
+
+  prove every rival: Rival {
+    if rival.parts == 1 and rival.is_fair(rail, placed, held) and rival.ties(labels, rail, placed) {
+      every each in placed { rival.start(each) <= each.start }
+    }
+  } by {
+    whole_loss(labels, rail, placed, rival)
+  }
+}
+
+// In whole units, a rival's loss is all that it costs beyond ours.
+proof fn whole_loss(labels: [Label], rail: Rail, placed: [Placement], rival: Rival) {
+  require rival.parts == 1
+  claim placed.sum(each => rival.loss(labels, rail, each))
+    == placed.sum(each => cost(labels, rail, each.index, rival.start(each), 1))
+      - placed.sum(each => cost(labels, rail, each.index, each.start, 1))
+
+  if placed.size > 0 { whole_loss(labels, rail, placed[..placed.size - 1], rival) }
 }
 
 proof fn rival_keeps_order(rail: Rail, placed: [Placement], rival: Rival, a: Int, b: Int) {
@@ -247,7 +264,7 @@ proof fn both_sides_are_unbeaten(
   require is_settled(labels, rail, after, pivot.end + rail.gap, rail.length)
   require every each in before + [pivot] + after { each.start <= each.end }
   require rival.is_fair(rail, before + [pivot] + after, pivot.index)
-  claim (before + [pivot] + after).sum(each => rival.loss(labels, rail, each)) >= 0
+  claim rival.is_beaten(labels, rail, before + [pivot] + after)
 
   placed = before + [pivot] + after
   middle = before.size

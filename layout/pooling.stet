@@ -24,7 +24,7 @@ pub fn fit(points: [Point], low: Value, high: Value) -> List<Value> {
   claim every level in result { low <= level <= high }
   claim every at in 1..result.size { result[at - 1] <= result[at] }
   claim every nudges: Nudges {
-    if nudges.are_allowed(result, low, high) { nudges.cost(points, result, 0, points.size) >= 0 }
+    if nudges.are_allowed(result, low, high) { nudges.are_no_help(points, result, points.size) }
   }
 
   blocks = pool(points)
@@ -37,7 +37,7 @@ pub fn fit(points: [Point], low: Value, high: Value) -> List<Value> {
   }
 
   prove every nudges: Nudges {
-    if nudges.are_allowed(levels, low, high) { nudges.cost(points, levels, 0, points.size) >= 0 }
+    if nudges.are_allowed(levels, low, high) { nudges.are_no_help(points, levels, points.size) }
   } by {
     blocks_resist(points, blocks, levels, low, high, nudges, blocks.size)
   }
@@ -123,6 +123,13 @@ pub spec fn Nudges.cost(self, points: [Point], levels: [Value], from: Int, to: I
   last = to - 1
   @cost(points, levels, from, last)
     + nudge_cost(points[last].weight, levels[last] - points[last].value, @at(last))
+}
+
+// The nudges before `end` save nothing, and cost something if any is upward. So of the fits that
+// are equally good, this is the highest.
+pub spec fn Nudges.are_no_help(self, points: [Point], levels: [Value], end: Int) -> Bool {
+  cost = @cost(points, levels, 0, end)
+  cost >= 0 and every at in 0..end { cost >= @at(at) }
 }
 
 pub spec fn nudge_cost(weight: Int, error: Int, nudge: Int) -> Int {

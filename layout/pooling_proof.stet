@@ -1,6 +1,6 @@
 // Why pooling finds the best fit. Each block is balanced: its first few points would never rather
-// be a unit lower, nor its last few a unit higher. Merging keeps that true. Any change that keeps
-// the order is made of such moves, so none of them helps.
+// be a unit lower, and its last few would always be worse off a unit higher. Merging keeps that
+// true. Any change that keeps the order is made of such moves, so none of them helps.
 
 part of pooling
 
@@ -27,8 +27,8 @@ spec fn wont_sink(points: [Point], from: Int, to: Int, level: Int) -> Bool {
 }
 
 spec fn wont_rise(points: [Point], from: Int, to: Int, level: Int) -> Bool {
-  every cut in from..=to {
-    pull(points, 2 * level + 1, to) <= pull(points, 2 * level + 1, cut)
+  every cut in from..to {
+    pull(points, 2 * level + 1, to) < pull(points, 2 * level + 1, cut)
   }
 }
 
@@ -90,8 +90,8 @@ proof fn wont_rise_from_higher(points: [Point], from: Int, to: Int, level: Int, 
   claim wont_rise(points, from, to, higher)
 
   // This mirrors the lemma above.
-  prove every cut in from..=to {
-    pull(points, 2 * higher + 1, to) <= pull(points, 2 * higher + 1, cut)
+  prove every cut in from..to {
+    pull(points, 2 * higher + 1, to) < pull(points, 2 * higher + 1, cut)
   } by {
     lower_mark_pulls_more(points, 2 * level + 1, 2 * higher + 1, cut, to)
   }
@@ -176,13 +176,13 @@ proof fn run_resists(
       pull(points, 2 * level - 1, cut) - pull(points, 2 * level - 1, from)
     )
       - max(nudges.at(cut - 1), 0) * (
-        pull(points, 2 * level + 1, cut) - pull(points, 2 * level + 1, to)
+        pull(points, 2 * level + 1, cut) - pull(points, 2 * level + 1, to) - 1
       )
 
   last = cut - 1
   (down, up) = (max(-nudges.at(last), 0), max(nudges.at(last), 0))
   lift = pull(points, 2 * level - 1, last) - pull(points, 2 * level - 1, from)
-  drag = pull(points, 2 * level + 1, last) - pull(points, 2 * level + 1, to)
+  drag = pull(points, 2 * level + 1, last) - pull(points, 2 * level + 1, to) - 1
   if last > from {
     run_resists(points, levels, nudges, level, from, last, to)
     prove max(-nudges.at(last - 1), 0) * lift >= down * lift
@@ -214,7 +214,7 @@ proof fn blocks_resist(
   require are_pooled(points, blocks), every block in blocks { is_spread(block, levels, low, high) }
   decreases count
   claim if nudges.are_allowed(levels, low, high) {
-    nudges.cost(points, levels, 0, end_of(blocks, count)) >= 0
+    nudges.are_no_help(points, levels, end_of(blocks, count))
   }
 
   if count == 0 or not nudges.are_allowed(levels, low, high) { return }
@@ -225,4 +225,5 @@ proof fn blocks_resist(
   if level >= block.level { wont_rise_from_higher(points, from, to, block.level, level) }
   run_resists(points, levels, nudges, level, from, to, to)
   cost_splits(points, levels, nudges, from, to)
+  prove every at in from..to { nudges.at(at) <= nudges.at(to - 1) }
 }

@@ -207,6 +207,22 @@ spec fn moves_least(labels: [Label], rail: Rail, placed: [Placement], held: Size
   }
 }
 
+// Taken in whole units, it has the same weighted squared movement as ours.
+spec fn Rival.ties(self, labels: [Label], rail: Rail, placed: [Placement]) -> Bool {
+  placed.sum(each => cost(labels, rail, each.index, @start(each), 1))
+    == placed.sum(each => cost(labels, rail, each.index, each.start, 1))
+}
+
+// No fair layout in whole units that ties with ours has any label further along the rail. That's
+// what rounding a half up comes to, and with `moves_least` it leaves each label only one place.
+spec fn is_last_of_equals(labels: [Label], rail: Rail, placed: [Placement], held: Size?) -> Bool {
+  every rival: Rival {
+    if rival.parts == 1 and rival.is_fair(rail, placed, held) and rival.ties(labels, rail, placed) {
+      every each in placed { rival.start(each) <= each.start }
+    }
+  }
+}
+
 // A fair layout in fractions of a unit gains nothing by being more than half a unit from ours. So
 // only rounding separates ours from the best that there is.
 spec fn is_rounded_best(labels: [Label], rail: Rail, placed: [Placement], held: Size?) -> Bool {

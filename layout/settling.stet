@@ -66,9 +66,7 @@ fn settle(labels: [Label], order: [Size], rail: Rail, stretch: Stretch) -> List<
   prove stand_for(labels, rail, placed, wanted, shifts)
   prove are_packed(rail, placed, shifts, high, end)
   prove every rival: Rival {
-    if rival.is_spaced(rail, placed, stretch.from, end) {
-      placed.sum(each => rival.loss(labels, rail, each)) >= 0
-    }
+    if rival.is_spaced(rail, placed, stretch.from, end) { rival.is_beaten(labels, rail, placed) }
   } by {
     rival_is_no_better(labels, rail, placed, wanted, shifts, stretch.from, high, end, rival)
   }
