@@ -152,6 +152,45 @@ test "a label can be held against either end of the rail, but not past it" {
   }
 }
 
+const limit = 1_000_000_000_000
+const most_important = 10_000_000_000
+const longest_rail = Rail { length: limit, anchor: :start }
+
+test "the ranges are the README's" {
+  expect Position.of(each(-limit, limit)) is not none
+  expect Length.of(each(0, limit)) is not none
+  expect Importance.of(each(1, most_important)) is not none
+  expect Position.of(each(-limit - 1, limit + 1)) is none
+  expect Length.of(each(-1, limit + 1)) is none
+  expect Importance.of(each(0, most_important + 1)) is none
+}
+
+test "one part in ten billion decides which label moves, at the far end of the rail" {
+  (first, second) = (limit - 30, limit - 21)
+  first_wins = [label(first, 10, most_important), label(second, 10, most_important - 1)]
+  expect spread(first_wins, longest_rail).starts() == [(0, first), (1, second + 1)]
+
+  second_wins = [label(first, 10, most_important - 1), label(second, 10, most_important)]
+  expect spread(second_wins, longest_rail).starts() == [(0, first - 1), (1, second)]
+}
+
+test "the least important label still moves the most important, if it's pushed far enough" {
+  // Their overlap of 5 * 10^11 is shared in the ratio of 1 to 10^10.
+  labels = [label(limit / 2, limit / 2, most_important), label(limit / 2, 0)]
+  expect spread(labels, longest_rail).starts() == [(0, limit / 2 - 50), (1, limit - 50)]
+}
+
+test "a label or a gap can take the whole of the longest rail" {
+  (lowest, highest) = (label(-limit, 0, most_important), label(limit, 0, most_important))
+  expect spread([highest, label(-limit, limit)], Rail { length: limit }).starts()
+    == [(1, 0), (0, limit)]
+
+  rail = Rail { length: limit, gap: limit }
+  expect spread([lowest, lowest, lowest], rail).starts() == [(0, 0), (1, limit)]
+  expect spread_around([lowest, highest], rail, 1).starts() == [(0, 0), (1, limit)]
+  expect spread_around([lowest, label(limit / 2, limit), highest], rail, 1).dropped == [0, 2]
+}
+
 expect "{HeldOffRail { index: 3 }}" == "label 3 can't be held, as it would hang off the rail"
 
 test "the README's example" {

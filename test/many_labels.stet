@@ -19,10 +19,29 @@ fn check(name: Str, layout: Layout, dropped: Int) {
   }
 }
 
+// The labels are all placed, in the order of the list, and their starts are `step` apart.
+fn check_block(name: Str, layout: Layout, first_start: Int, step: Int) {
+  check(name, layout, 0)
+  for at, placement in layout.placed {
+    if placement.index != at or placement.start != first_start + at * step {
+      panic("{name}: label {placement.index} is in place {at}, and starts at {placement.start}")
+    }
+  }
+}
+
 fn main() {
   // They all merge into one block, which fills the rail.
   far_off = Label { target: -rail.length, size: 999_999, importance: most_important }
-  check("one block", labelrail.spread(List.filled(count, far_off), rail), 0)
+  check_block("one block", labelrail.spread(List.filled(count, far_off), rail), 0, 1_000_000)
+
+  // This block is clear of both ends, so its place comes from sums that are far beyond 64 bits.
+  // The first start is 699_999_750_000 - 999_999 * 500_001 / 2, which ends in a half.
+  inside = Label { target: 700_000_000_000, size: 500_000, importance: most_important }
+  alike = List.filled(count, inside)
+  check_block("free block", labelrail.spread(alike, rail), 449_999_500_001, 500_001)
+
+  around = labelrail.spread_around(alike, rail, count / 2)
+  check_block("held block", around, 699_999_750_000 - count / 2 * 500_001, 500_001)
 
   var rng = random.new(1)
   var scattered = List.filled_by(count, _ => Label {

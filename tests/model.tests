@@ -1,6 +1,6 @@
 // Checks whole layouts against the spec's words, using nothing of the package's but its two calls.
 
-import labelrail { Anchor, Label, Layout, Rail }
+import labelrail { Anchor, Importance, Label, Layout, Rail }
 
 type Target = Int where -5 <= it <= 65
 type SmallSize = Int where 0 <= it <= 20
@@ -22,9 +22,59 @@ test "a crowded rail keeps every rule" (
   }
 }
 
-// Floats are too coarse for numbers this large, so their movement is left to the pooling tests.
+// Floats are too coarse for numbers this large, so only the search in whole units checks them.
 test "numbers of any size keep the exact rules" (labels: List<Label>, rail: Rail) {
   for question in questions(labels, rail) { _ = question.checked_layout() }
+}
+
+// Labels that are drawn from the whole range seldom both fit and collide, so these tests take a
+// crowd out to the limits.
+const limit = 1_000_000_000_000
+
+table Weight   | importance: Importance {
+  least        | 1
+  almost_least | 2
+  almost_most  | 9_999_999_999
+  most         | 10_000_000_000
+}
+
+type WeightedCrowd = List<(Target, SmallSize, Weight)> where it.size <= 7
+
+test "a crowd at the far end of the longest rail is placed to the unit" (
+  crowd: WeightedCrowd,
+  gap: SmallGap,
+  anchor: Anchor,
+) {
+  labels = crowd.map(((offset, size, weight)) => Label {
+    target: limit - 5 - offset,
+    size,
+    importance: weight.importance,
+  })
+
+  for question in questions(labels, Rail { length: limit, gap, anchor }) {
+    _ = question.checked_layout()
+  }
+}
+
+type Twentieths = Int where -20 <= it <= 20
+type FewTwentieths = Int where 0 <= it <= 6
+type Jitter = Int where 0 <= it <= 3
+type HugeCrowd = List<(Twentieths, FewTwentieths, Jitter, Weight)> where it.size <= 7
+
+test "huge labels that pull from both ends of the range are placed to the unit" (
+  crowd: HugeCrowd,
+  gap: SmallGap,
+  anchor: Anchor,
+) {
+  labels = crowd.map(((target, size, jitter, weight)) => Label {
+    target: target * (limit / 20) - target.sign() * jitter,
+    size: size * (limit / 20) + jitter,
+    importance: weight.importance,
+  })
+
+  for question in questions(labels, Rail { length: limit, gap: gap * (limit / 100), anchor }) {
+    _ = question.checked_layout()
+  }
 }
 
 data Question { labels: List<Label>, rail: Rail, held: Size? }
@@ -48,6 +98,7 @@ fn Question.checked_layout(self) -> Layout? {
 
   @check_places(layout)
   @check_drops(layout)
+  if layout.placed.size <= most_to_search { @check_starts(layout) }
   layout
 }
 
@@ -96,6 +147,69 @@ fn Question.can_fit(self, indexes: [Size]) -> Bool {
   }
 
   true
+}
+
+// The search takes twice as long for each label. Every crowd in this file is within this limit.
+const most_to_search = 9
+
+// Tries every choice of which neighbors touch, in exact arithmetic. The layout has to be the
+// cheapest of those in whole units, and of equally cheap ones, the furthest along the rail.
+fn Question.check_starts(self, layout: Layout) {
+  shown = layout.placed.map(placement => placement.index)
+  var candidates = List<List<Int>>()
+  for touching in 0..(1 << max(shown.size - 1, 0)) {
+    var starts = List<Int>()
+    for at in 0..shown.size {
+      if (touching >> at) % 2 == 0 { starts.append(@whole_run_starts(shown[starts.size..at + 1])) }
+    }
+
+    if @is_allowed(shown, starts) { candidates.push(starts) }
+  }
+
+  best = candidates.min_by(starts => (@cost(shown, starts), -starts.sum()))
+  expect best == layout.placed.map(placement => placement.start)
+}
+
+// The best whole starts for labels that all touch. It compares the costs on each side of their
+// mean, so that it has no rule for rounding to share with the package.
+fn Question.whole_run_starts(self, run: [Size]) -> List<Int> {
+  var offsets = List<Int>(), next = 0, pull = i128(0), weight = 0, fixed_start: Int? = none
+  for index in run {
+    offsets.push(next)
+    if @held == index { fixed_start = @wanted_start(index) - next }
+    pull += i128(@labels[index].importance) * (@wanted_start(index) - next)
+    weight += @labels[index].importance
+    next += @labels[index].size + @rail.gap
+  }
+
+  if fixed_start is some(fixed) { return offsets.map(offset => fixed + offset) }
+
+  below = Int(pull.floor_div(weight))
+  last_start = @rail.length + @rail.gap - next
+  earlier = offsets.map(offset => below.clamp(0, last_start) + offset)
+  later = offsets.map(offset => (below + 1).clamp(0, last_start) + offset)
+  if @cost(run, earlier) < @cost(run, later) { earlier } else { later }
+}
+
+fn Question.is_allowed(self, shown: [Size], starts: [Int]) -> Bool {
+  var earliest = 0
+  for at, index in shown {
+    end = starts[at] + @labels[index].size
+    if starts[at] < earliest or end > @rail.length { return false }
+    earliest = end + @rail.gap
+  }
+
+  true
+}
+
+fn Question.cost(self, shown: [Size], starts: [Int]) -> i128 {
+  var total = i128(0)
+  for at, index in shown {
+    movement = i128(starts[at] - @wanted_start(index))
+    total += movement * movement * @labels[index].importance
+  }
+
+  total
 }
 
 const float_error = 1e-9
