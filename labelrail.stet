@@ -59,6 +59,7 @@ pub fn spread(labels: [Label], rail: Rail) -> Layout {
   claim is_last_of_equals(labels, rail, result.placed, none)
   claim is_rounded_best(labels, rail, result.placed, none)
   claim accounts_for_all(labels, result)
+  claim result.dropped.is_sorted()
   claim every index in result.dropped {
     is_crowded_out(labels, rail, result.placed, index, rail.length)
   }
@@ -83,7 +84,12 @@ pub fn spread_around(labels: [Label], rail: Rail, held: Size) -> Layout fails He
   require held < labels.size
   claim never panics
   claim terminates
-  claim fails == would_hang_off(labels, rail, held)
+  claim if would_hang_off(labels, rail, held) {
+    fails HeldOffRail { index: held }
+  } else {
+    succeeds
+  }
+
   claim if succeeds {
     any each in result.placed {
       each.index == held and each.connector.to == labels[held].target
@@ -96,6 +102,7 @@ pub fn spread_around(labels: [Label], rail: Rail, held: Size) -> Layout fails He
   claim if succeeds { is_last_of_equals(labels, rail, result.placed, held) }
   claim if succeeds { is_rounded_best(labels, rail, result.placed, held) }
   claim if succeeds { accounts_for_all(labels, result) }
+  claim if succeeds { result.dropped.is_sorted() }
   claim if succeeds {
     every at, each in result.placed {
       if each.index == held {
