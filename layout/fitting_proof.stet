@@ -77,7 +77,6 @@ proof fn hold_needs_room(labels: [Label], rail: Rail, placed: [Placement], held:
   prove range_list(0, labels.size)[held] == held
   prove shown.has(held)
   at = shown.find(held) else 0
-  prove 0 <= at < placed.size and placed[at].index == held
   sides_need_room(labels, rail, placed, at)
   permutation_sum(
     shown,

@@ -53,6 +53,8 @@ proof fn square_grows(weight: Int, error: Int, parts: Int, near: Int, nudge: Int
 
   // The difference of the squares is nudge * (2 * near + nudge), so bound its second factor.
   prove if nudge > 0 { 2 * near + nudge >= parts * (2 * error + 1) }
+
+  // It's the same going down.
   prove if nudge < 0 { -2 * near - nudge >= parts * (1 - 2 * error) }
 }
 
@@ -176,9 +178,6 @@ proof fn rival_is_no_better(
   // So the rival's nudges are among those that pooling has shown to be no help.
   prove nudges.are_allowed(shifts, low, high)
   losses_cover_nudges(labels, rail, placed, points, shifts, rival, nudges, placed.size)
-  total = nudges.cost(points, shifts, 0, placed.size)
-  prove rival.parts * total >= total
-  prove every at, each in placed { total >= rival.nudge(each) } by { prove total >= nudges.at(at) }
 }
 
 spec fn has_no_better_rival(labels: [Label], rail: Rail, placed: [Placement], held: Size?) -> Bool {
@@ -221,13 +220,8 @@ proof fn unbeaten_is_best(labels: [Label], rail: Rail, placed: [Placement], held
     whole_loss(labels, rail, placed, rival)
   }
 
-  prove every rival: Rival {
-    if rival.parts == 1 and rival.is_fair(rail, placed, held) and rival.ties(labels, rail, placed) {
-      every each in placed { rival.start(each) <= each.start }
-    }
-  } by {
-    whole_loss(labels, rail, placed, rival)
-  }
+  // A rival that ties has lost nothing, so it can't have any label after ours.
+  prove is_last_of_equals(labels, rail, placed, held)
 }
 
 // In whole units, a rival's loss is all that it costs beyond ours.
