@@ -8,7 +8,7 @@
 ## Rules that must always hold
 1. My labels come in the order of their targets, so their connectors never cross.
 2. No two labels are closer than the gap I asked for, and none hangs off the rail.
-3. My labels move as little as they can: their weighted squared movement is the smallest possible, before rounding.
+3. My labels move as little as they can: their weighted squared movement is the smallest possible, before rounding. Where two layouts tie, I get the one further along the rail.
 4. The label that I hold is shown, exactly at its target.
 5. Nothing is dropped if everything fits, and no label is dropped to make room for a less important one, unless I hold that one. With a held label, everything fits when the labels before it fit between it and the start of the rail, and those after it between it and the end, each with one gap. Room on one side is no help to the other.
 6. No label goes missing: each is either placed or reported as dropped, once.

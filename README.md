@@ -55,18 +55,24 @@ demo/main.stet draws a whole line chart as an SVG. Build it with `stet build dem
 
 - **Numbers are whole,** in any unit. For finer positions than pixels, use a smaller unit, such as 1/64 of a pixel.
 - **Ranges.** Targets go from -10^12 to 10^12, sizes, lengths and gaps from 0 to 10^12, and importances from 1 to 10^10. A number outside its range panics, as does a `held` that isn't in the list. Test outside data with `Position.of(n)`, `Length.of(n)` and `Importance.of(n)`, which return none for those.
-- **Ties** go by your list. Labels with the same target keep its order, and of two equally important labels the later one is dropped.
-- **Dropping.** Room is given out from the most important label down, so a small label can stay when a larger, more important one can't fit. Nothing can pass a held label, so each side of it has only its own room.
+- **Ties** go by your list. Labels with the same target keep its order, and of two equally important labels the later one is dropped. Of two layouts that move the labels equally, you get the one further along the rail, so a half is rounded up.
+- **Dropping.** Room is given out from the most important label down, so a small label can stay when a larger, more important one can't fit. Nothing can pass a held label, so each side of it has only its own room, and a hold can drop a label that `spread` would show.
 - **Time** grows as n log n. A million labels take about half a second.
 
 ## What's proved
 These hold for both calls and for every input. They rely on the standard library doing what it says. labelrail.stet has the claims, and layout/rules.stet defines their terms.
 - Placed labels have their own sizes, lie on the rail, come in the order of their targets and are at least the gap apart.
 - Each connector runs from its label's target to its anchor, and no two cross.
-- No other such placing of the same labels in the same order, in whole units, has less weighted squared movement. Any placing in fractions of a unit can be brought within half a unit of this one at no extra cost, so only rounding separates it from the exact best. With a held label, these compare placings that hold it too.
-- The held label is placed exactly at its target. The call fails exactly when it would hang off the rail.
-- A label is dropped only if it can't fit with the placed labels that outrank it, on its own side of a held label. `spread` drops nothing if they all fit.
-- Every label is either placed or dropped, once.
-- A call always ends, and doesn't panic if `held` is in the list and memory lasts.
+- No other such placing of the same labels in the same order, in whole units, has less weighted squared movement. One that has just as little has no label further along the rail, so each placed label has only one right position.
+- Any placing in fractions of a unit can be brought within half a unit of this one at no extra cost, so only rounding separates it from the exact best.
+- The held label is placed exactly at its target. The call fails exactly when it would hang off the rail, and the failure names it.
+- Nothing is dropped if there's any way to show every label in order, on the rail and the gap apart. For `spread`, that's exactly when their sizes and the gaps between them fit in the rail. For `spread_around`, it's exactly when those on each side of the held label, with one gap each, fit between it and that end.
+- A label is dropped only if it can't fit with the placed labels that outrank it, on its own side of a held label.
+- Every label is either placed or dropped, once, and `dropped` is sorted.
+- A call always ends, and doesn't panic if `held` is in the list and memory lasts. That covers the indexes and sums that the package still tests as it runs, so none of those tests can fail.
 
-It's only tested that a half is rounded up, that `dropped` is sorted, and that a million labels can be laid out. The demo is only tested too. The tests also compare small layouts with a brute-force search.
+With a held label, the placings that are compared hold it too. They all keep the list's order for labels with the same target, so nothing is proved about what swapping those might save.
+
+**Checked as your program runs,** unless it proves them: that the numbers you give are in their ranges, and that `held` is in the list. Either mistake panics in your code, before the package starts.
+
+**Only tested:** that a million labels can be laid out, that `stet add` warns of no panics, the example above, the failure's message and the demo. The times were measured, and aren't proved. The tests also compare layouts of up to nine labels with brute-force searches, including at the limits of the numbers.
