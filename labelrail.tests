@@ -118,6 +118,21 @@ test "holding a label doesn't change the order of those that share its target" {
   expect spread_around(labels, plain_rail, 2).starts() == [(0, 25), (1, 35), (2, 45)]
 }
 
+test "selecting the second of two notes on the top line doesn't hide the first" {
+  margin = Rail { length: 1000, gap: 4, anchor: :start }
+  expect spread_around([label(0, 40), label(0, 40)], margin, 1).starts() == [(1, 0), (0, 44)]
+}
+
+test "a label that shares the held one's target changes sides to save another" {
+  labels = [label(2, 10), label(15, 10, 2), label(15, 10)]
+  expect spread_around(labels, plain_rail, 2).starts() == [(0, 0), (2, 10), (1, 20)]
+}
+
+test "a lesser label makes way for one that shares the held one's target" {
+  labels = [label(95, 10), label(95, 10, 9), label(40, 90)]
+  expect spread_around(labels, plain_rail, 0).dropped == [2]
+}
+
 test "the held label is kept even if it's the least important" {
   expect spread_around([label(60, 60, 9), label(30, 60)], plain_rail, 1).dropped == [0]
 }
