@@ -54,6 +54,7 @@ pub fn spread(labels: [Label], rail: Rail) -> Layout {
   claim never panics
   claim terminates
   claim are_spaced(labels, rail, result.placed, 0, rail.length)
+  claim keep_list_order(labels, result.placed, none)
   claim nothing_collides(result.placed)
   claim moves_least(labels, rail, result.placed, none)
   claim is_last_of_equals(labels, rail, result.placed, none)
@@ -97,6 +98,7 @@ pub fn spread_around(labels: [Label], rail: Rail, held: Size) -> Layout fails He
   }
 
   claim if succeeds { are_spaced(labels, rail, result.placed, 0, rail.length) }
+  claim if succeeds { keep_list_order(labels, result.placed, none) }
   claim if succeeds { nothing_collides(result.placed) }
   claim if succeeds { moves_least(labels, rail, result.placed, held) }
   claim if succeeds { is_last_of_equals(labels, rail, result.placed, held) }
@@ -191,6 +193,7 @@ fn arrange(labels: [Label], indexes: [Size], rail: Rail, stretch: Stretch) -> La
   proved require every index: Size { indexes.count_of(index) <= 1 }
   proved require 0 <= stretch.from <= stretch.to <= rail.length + rail.gap
   claim are_spaced(labels, rail, result.placed, stretch.from, stretch.to - rail.gap)
+  claim keep_list_order(labels, result.placed, none)
   claim is_settled(labels, rail, result.placed, stretch.from, stretch.to - rail.gap)
   claim every index: Size { mentions(result, index) == indexes.count_of(index) }
   claim every each in result.placed { indexes.has(each.index) }

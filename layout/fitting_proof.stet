@@ -44,6 +44,7 @@ proof fn no_layout_needs_less_room(labels: [Label], rail: Rail) {
 
 proof fn sides_need_room(labels: [Label], rail: Rail, placed: [Placement], at: Int) {
   require are_spaced(labels, rail, placed, 0, rail.length), 0 <= at < placed.size
+  require keep_list_order(labels, placed, none)
   claim placed.sum(each => room_before(labels, rail, each.index, placed[at].index))
     <= placed[at].start
   claim placed.sum(each => room_after(labels, rail, each.index, placed[at].index))

@@ -35,9 +35,20 @@ spec fn are_spaced(labels: [Label], rail: Rail, placed: [Placement], from: Int, 
   (every each in placed { is_true_to_label(labels, rail, each) })
     and (every each in placed { from <= each.start and each.end <= to })
     and every at in 1..placed.size {
-      comes_before(labels, placed[at - 1].index, placed[at].index)
+      target_of(labels, placed[at - 1].index) <= target_of(labels, placed[at].index)
         and placed[at - 1].end + rail.gap <= placed[at].start
     }
+}
+
+// Labels with the same target are in the order of the list, leaving aside a held one.
+spec fn keep_list_order(labels: [Label], placed: [Placement], held: Size?) -> Bool {
+  every b in 0..placed.size {
+    every a in 0..b {
+      held == placed[a].index
+        or held == placed[b].index
+        or comes_before(labels, placed[a].index, placed[b].index)
+    }
+  }
 }
 
 // No label covers any other, and no two connectors cross, whether or not they're neighbors.
@@ -93,9 +104,11 @@ spec fn all_fit_around(labels: [Label], rail: Rail, held: Int) -> Bool {
 }
 
 // It's a way to show every label: in order, apart, on the rail and with any held one on its target.
+// That one may be anywhere among those that share its target.
 spec fn shows_all(labels: [Label], rail: Rail, placed: [Placement], held: Size?) -> Bool {
   is_permutation(placed.map(each => Int(each.index)), range_list(0, labels.size))
     and are_spaced(labels, rail, placed, 0, rail.length)
+    and keep_list_order(labels, placed, held)
     and every each in placed {
       held != each.index or each.connector.to == each.connector.from
     }

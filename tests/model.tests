@@ -22,6 +22,44 @@ test "a crowded rail keeps every rule" (
   }
 }
 
+// Targets that are drawn freely are seldom equal, so these labels share a few.
+type Spot = Int where 0 <= it <= 3
+type TiedCrowd = List<(Spot, SmallSize, Rank)> where it.size <= 7
+
+test "labels that want the same few spots keep every rule" (
+  crowd: TiedCrowd,
+  length: ShortLength,
+  gap: SmallGap,
+  anchor: Anchor,
+) {
+  labels = crowd.map(((spot, size, importance)) => Label { target: spot * 13, size, importance })
+  for question in questions(labels, Rail { length, gap, anchor }) { _ = question.checked_layout() }
+}
+
+// The spec orders labels by their targets alone, so this takes no rule for ties from the package.
+test "no order of equal targets could show more labels of one size" (
+  crowd: TiedCrowd,
+  size: SmallSize,
+  length: ShortLength,
+  gap: SmallGap,
+  anchor: Anchor,
+) {
+  labels = crowd.map(((spot, _, importance)) => Label { target: spot * 13, size, importance })
+  for question in questions(labels, Rail { length, gap, anchor }) {
+    layout = question.checked_layout() else continue
+    for chosen in 0..(1 << labels.size) {
+      // The chosen labels go ahead of any with the same target, and the rest behind a held one.
+      for dropped in layout.dropped {
+        order = (layout.placed.map(placement => placement.index) + [dropped]).sorted_by(index => {
+          (labels[index].target, (chosen >> index) % 2 == 0, question.held != index)
+        })
+
+        expect not question.fits_in_order(order)
+      }
+    }
+  }
+}
+
 // Floats are too coarse for numbers this large, so only the search in whole units checks them.
 test "numbers of any size keep the exact rules" (labels: List<Label>, rail: Rail) {
   for question in questions(labels, rail) { _ = question.checked_layout() }
@@ -104,7 +142,7 @@ fn Question.checked_layout(self) -> Layout? {
 
 fn Question.check_places(self, layout: Layout) {
   shown = layout.placed.map(placement => placement.index)
-  expect shown == @in_rail_order(shown)
+  expect shown == @orders_that_fit(shown).first()
 
   for at, placement in layout.placed {
     label = @labels[placement.index]
@@ -136,10 +174,28 @@ fn Question.check_drops(self, layout: Layout) {
   }
 }
 
+fn Question.can_fit(self, indexes: [Size]) -> Bool { not @orders_that_fit(indexes).is_empty() }
+
+// Tries a held label in every place that keeps the targets in order. Those that are nearest to its
+// place in the list come first.
+fn Question.orders_that_fit(self, indexes: [Size]) -> List<List<Size>> {
+  listed = @in_rail_order(indexes)
+  var orders: List<List<Size>> = [listed]
+  if listed.find_where(index => @held == index) is some(home) {
+    for at in List.filled_by(listed.size, at => at).sorted_by(at => (at - home).abs()) {
+      var order = copy listed
+      order.insert(at, order.remove(home))
+      if order.map(index => @labels[index].target).is_sorted() { orders.push(order) }
+    }
+  }
+
+  orders.filter(order => @fits_in_order(order))
+}
+
 // Puts each label as early as it can go, and sees whether any is forced out of bounds.
-fn Question.can_fit(self, indexes: [Size]) -> Bool {
+fn Question.fits_in_order(self, order: [Size]) -> Bool {
   var earliest = 0
-  for index in @in_rail_order(indexes) {
+  for index in order {
     start = if @held == index { @wanted_start(index) } else { earliest }
     end = start + @labels[index].size
     if start < earliest or end > @rail.length { return false }
