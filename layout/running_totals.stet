@@ -9,6 +9,9 @@ pub type RunningTotals { sums: List<Int>, pub readonly total: Int }
   claim 0 <= @total <= max_total
   claim every sum in @sums { 0 <= sum <= @total }
   claim every slot in 0..@sums.size { sum_through(@sums, slot) <= @total }
+  claim every b in 0..@sums.size {
+    every a in 0..b { sum_through(@sums, a) <= sum_through(@sums, b) }
+  }
 
 pub fn RunningTotals.new(size: Size) -> RunningTotals {
   claim result.size() == size and result.total == 0
@@ -64,6 +67,13 @@ pub fn RunningTotals.through(self, last: Int) -> Int {
   }
 
   total
+}
+
+// The total of the slots after `last`.
+pub fn RunningTotals.beyond(self, last: Int) -> Int {
+  proved require 0 <= last < @size()
+
+  @total - @through(last)
 }
 
 // What `through` returns, for use in claims.
