@@ -9,10 +9,11 @@ pub module
 must not panic
 must terminate
 
-part layout/dropping, layout/fitting_proof, layout/lemmas, layout/movement_proof
-part layout/rules, layout/settling
+part layout/dropping, layout/fitting_proof, layout/holding_proof, layout/lemmas
+part layout/movement_proof, layout/rules, layout/settling
 
 import ./layout/pooling
+import ./layout/sides { Sides }
 
 // These limits keep the arithmetic exact, however many labels there are.
 pub type Position = Int where -1_000_000_000_000 <= it <= 1_000_000_000_000
@@ -69,18 +70,28 @@ pub fn spread(labels: [Label], rail: Rail) -> Layout {
   claim drops_only_if_forced(labels, rail, result, none)
 
   proof no_layout_needs_less_room(labels, rail)
-  prove indexes_of(labels).sum(index => room_for(labels, rail, index))
-    == labels.sum(label => label.size) + labels.size * rail.gap
+  proof room_adds_up(labels, rail, labels.size)
 
   whole = Stretch { from: 0, to: rail.length + rail.gap }
-  layout = arrange(labels, indexes_of(labels), rail, whole)
-  proof spaced_labels_never_collide(labels, rail, layout.placed)
-  proof unbeaten_is_best(labels, rail, layout.placed, none)
-  Layout { placed: layout.placed, dropped: layout.dropped.sorted() }
+  choice = choose(labels, rail, whole.to)
+  spec chosen = choice
+  placed = arrange(labels, choice.kept, rail, whole)
+
+  prove every index in chosen.dropped {
+    placed.sum(each => room_ahead(labels, rail, each.index, index))
+      == chosen.kept.sum(each => room_ahead(labels, rail, each, index))
+  } by {
+    same_room_ahead(labels, rail, chosen.kept, placed, index)
+  }
+
+  proof spaced_labels_never_collide(labels, rail, placed)
+  proof unbeaten_is_best(labels, rail, placed, none)
+  Layout { placed, dropped: choice.dropped.sorted() }
 }
 
 // Like `spread`, but the label at index `held` stays exactly at its target, and is never dropped.
-// The others can't pass it, so each side of it has only its own room.
+// Each side of it has only its own room. Labels that share its target stay on the side that the
+// list puts them on, unless that would cost a label its place.
 pub fn spread_around(labels: [Label], rail: Rail, held: Size) -> Layout fails HeldOffRail {
   require held < labels.size
   claim never panics
@@ -98,7 +109,8 @@ pub fn spread_around(labels: [Label], rail: Rail, held: Size) -> Layout fails He
   }
 
   claim if succeeds { are_spaced(labels, rail, result.placed, 0, rail.length) }
-  claim if succeeds { keep_list_order(labels, result.placed, none) }
+  claim if succeeds { keep_list_order(labels, result.placed, held) }
+  claim if succeeds { swaps_only_if_forced(labels, rail, result.placed, held) }
   claim if succeeds { nothing_collides(result.placed) }
   claim if succeeds { moves_least(labels, rail, result.placed, held) }
   claim if succeeds { is_last_of_equals(labels, rail, result.placed, held) }
@@ -106,17 +118,13 @@ pub fn spread_around(labels: [Label], rail: Rail, held: Size) -> Layout fails He
   claim if succeeds { accounts_for_all(labels, result) }
   claim if succeeds { result.dropped.is_sorted() }
   claim if succeeds {
-    every at, each in result.placed {
-      if each.index == held {
-        every index in result.dropped {
-          is_crowded_out_beside(labels, rail, result.placed, index, at)
-        }
-      }
+    every index in result.dropped {
+      is_crowded_out_around(labels, rail, indexes_in(result.placed), index, held)
     }
   }
 
   claim if succeeds {
-    result.dropped.is_empty() == all_fit_around(labels, rail, held)
+    result.dropped.is_empty() == can_fit_around(labels, rail, range_list(0, labels.size), held)
   }
 
   claim if succeeds { drops_only_if_forced(labels, rail, result, held) }
@@ -126,34 +134,45 @@ pub fn spread_around(labels: [Label], rail: Rail, held: Size) -> Layout fails He
   pivot = rail.place(labels[held], held, rail.ideal_start(labels[held]))
   if pivot.start < 0 or pivot.end > rail.length { fail HeldOffRail { index: held } }
 
-  (lower, higher) = split_around(labels, held)
+  (choice, cut) = choose_around(labels, rail, held, pivot.start, rail.length - pivot.end)
+  spec chosen = choice
+  (lower, higher) = split_around(labels, choice.kept, held, cut)
   below = Stretch { from: 0, to: pivot.start }
   above = Stretch { from: pivot.end + rail.gap, to: rail.length + rail.gap }
   earlier = arrange(labels, lower, rail, below)
   later = arrange(labels, higher, rail, above)
   spec before = earlier
   spec after = later
-  placed = earlier.placed + [pivot] + later.placed
+  placed = earlier + [pivot] + later
 
-  spec middle = before.placed.size
-  prove placed[..middle] == before.placed and placed[middle + 1..] == after.placed
-  prove every at, each in placed {
-    if each.index == held { at == middle }
+  spec shown = placed.map(each => each.index)
+  prove shown == before.map(each => each.index) + [held] + after.map(each => each.index)
+  prove every index: Size {
+    shown.count_of(index) == (chosen.kept + [held]).count_of(index)
   }
 
-  prove every index in before.dropped { is_crowded_out_beside(labels, rail, placed, index, middle) }
-  prove every index in after.dropped { is_crowded_out_beside(labels, rail, placed, index, middle) }
+  prove is_permutation(shown, chosen.kept + [held])
+  proof permutation_map(shown, chosen.kept + [held], index => Int(index))
+  prove indexes_in(placed) == as_ints(shown)
+  prove as_ints(chosen.kept + [held]) == as_ints(chosen.kept) + [Int(held)]
+  proof fits_with_held(labels, rail, indexes_in(placed), as_ints(chosen.kept), held)
+  proof nearest_cut_swaps_least(labels, rail, before, pivot, after, cut)
+  prove every index in chosen.dropped {
+    is_crowded_out_around(labels, rail, indexes_in(placed), index, held)
+  } by {
+    stays_crowded_out(labels, rail, indexes_in(placed), as_ints(chosen.kept), index, held)
+  }
 
   prove every rival: Rival {
     if rival.is_fair(rail, placed, held) { rival.is_beaten(labels, rail, placed) }
   } by {
-    both_sides_are_unbeaten(labels, rail, before.placed, pivot, after.placed, rival)
+    both_sides_are_unbeaten(labels, rail, before, pivot, after, rival)
   }
 
   proof spaced_labels_never_collide(labels, rail, placed)
   proof unbeaten_is_best(labels, rail, placed, held)
 
-  Layout { placed, dropped: (earlier.dropped + later.dropped).sorted() }
+  Layout { placed, dropped: choice.dropped.sorted() }
 }
 
 fn indexes_of(labels: [Label]) -> List<Size> {
@@ -165,62 +184,69 @@ fn indexes_of(labels: [Label]) -> List<Size> {
   List.filled_by(labels.size, index => Size(index))
 }
 
-// The indexes of the labels that come before the held one, and of those that come after it.
-fn split_around(labels: [Label], held: Size) -> (List<Size>, List<Size>) {
-  proved require held < labels.size
-  claim are_either_side(labels, held, result.0, result.1, labels.size)
+// Divides `indexes` into the labels that go before the held one, and those that go after it.
+fn split_around(
+  labels: [Label],
+  indexes: [Size],
+  held: Size,
+  cut: Int,
+) -> (List<Size>, List<Size>) {
+  proved require held < labels.size, 0 <= cut <= labels.size
+  proved require every index in indexes { index < labels.size and index != held }
+  claim every index in result.0 {
+    index < labels.size and index != held and goes_before(labels, index, held, cut)
+  }
+
+  claim every index in result.1 {
+    index < labels.size and index != held and not goes_before(labels, index, held, cut)
+  }
+
+  claim every index: Size {
+    result.0.count_of(index) + result.1.count_of(index) == indexes.count_of(index)
+  }
+
   claim every rail: Rail {
-    take_their_room(labels, rail, held, result.0, result.1, labels.size)
+    take_their_room(labels, rail, as_ints(indexes), held, cut, result.0, result.1)
   }
 
   var lower = List<Size>(), higher = List<Size>()
-  for index in 0..labels.size {
-    invariant every rail: Rail { take_their_room(labels, rail, held, lower, higher, index) }
-
-    if precedes(labels, index, held) {
-      lower.push(index)
-    } else if index != held {
-      higher.push(index)
+  for done, index in indexes {
+    invariant every each: Size {
+      lower.count_of(each) + higher.count_of(each) == indexes[..done].count_of(each)
     }
+
+    invariant every rail: Rail {
+      take_their_room(labels, rail, as_ints(indexes[..done]), held, cut, lower, higher)
+    }
+
+    if slot_of(labels, index, held) <= cut { lower.push(index) } else { higher.push(index) }
   }
 
   (lower, higher)
 }
 
-// Places as many of the labels at `indexes` as fit in a stretch.
-fn arrange(labels: [Label], indexes: [Size], rail: Rail, stretch: Stretch) -> Layout {
+// Places the labels at `indexes`, which are known to fit in the stretch.
+fn arrange(
+  labels: [Label],
+  take indexes: List<Size>,
+  rail: Rail,
+  stretch: Stretch,
+) -> List<Placement> {
   proved require every index in indexes { index < labels.size }
   proved require every index: Size { indexes.count_of(index) <= 1 }
   proved require 0 <= stretch.from <= stretch.to <= rail.length + rail.gap
-  claim are_spaced(labels, rail, result.placed, stretch.from, stretch.to - rail.gap)
-  claim keep_list_order(labels, result.placed, none)
-  claim is_settled(labels, rail, result.placed, stretch.from, stretch.to - rail.gap)
-  claim every index: Size { mentions(result, index) == indexes.count_of(index) }
-  claim every each in result.placed { indexes.has(each.index) }
-  claim every index in result.dropped { indexes.has(index) }
-  claim every index in result.dropped {
-    is_crowded_out(labels, rail, result.placed, index, stretch.to - stretch.from - rail.gap)
-  }
+  proved require indexes.sum(index => room_for(labels, rail, index)) <= stretch.to - stretch.from
+  claim is_permutation(result.map(each => each.index), indexes)
+  claim every each in result { indexes.has(each.index) }
+  claim are_spaced(labels, rail, result, stretch.from, stretch.to - rail.gap)
+  claim keep_list_order(labels, result, none)
+  claim is_settled(labels, rail, result, stretch.from, stretch.to - rail.gap)
 
-  claim result.dropped.is_empty()
-    == (indexes.sum(index => room_for(labels, rail, index)) <= stretch.to - stretch.from)
-
-  choice = choose(labels, indexes, rail, stretch.to - stretch.from)
-  spec chosen = choice
-  var order = choice.kept
+  var order = indexes
   order.sort_with((a, b) => precedes(labels, a, b))
-  prove is_permutation(order, chosen.kept) and every index in order { index < labels.size }
+  prove every index in order { index < labels.size }
   proof has_no_repeats(order)
-  placed = settle(labels, order, rail, stretch)
-
-  prove every index in chosen.dropped {
-    placed.sum(each => room_ahead(labels, rail, each.index, index))
-      == chosen.kept.sum(each => room_ahead(labels, rail, each, index))
-  } by {
-    same_room_ahead(labels, rail, chosen.kept, placed, index)
-  }
-
-  Layout { placed, dropped: choice.dropped }
+  settle(labels, order, rail, stretch)
 }
 
 // The order along the rail.

@@ -112,7 +112,7 @@ test "the held label stays on its target, however important the others are" {
   expect layout.placed[1].connector == Connector { from: 50, to: 50 }
 }
 
-test "holding a label doesn't change the order of those that share its target" {
+test "while there's room, a hold doesn't change the order of those that share its target" {
   labels = [label(50, 10), label(50, 10), label(50, 10)]
   expect spread_around(labels, plain_rail, 0).starts() == [(0, 45), (1, 55), (2, 65)]
   expect spread_around(labels, plain_rail, 2).starts() == [(0, 25), (1, 35), (2, 45)]
@@ -126,6 +126,14 @@ test "selecting the second of two notes on the top line doesn't hide the first" 
 test "a label that shares the held one's target changes sides to save another" {
   labels = [label(2, 10), label(15, 10, 2), label(15, 10)]
   expect spread_around(labels, plain_rail, 2).starts() == [(0, 0), (2, 10), (1, 20)]
+}
+
+test "the held label passes as few as it can, and the others keep their order" {
+  at_start = List.filled(4, label(15, 10))
+  expect spread_around(at_start, plain_rail, 3).starts() == [(0, 0), (3, 10), (1, 20), (2, 30)]
+
+  at_end = List.filled(4, label(85, 10))
+  expect spread_around(at_end, plain_rail, 0).starts() == [(1, 60), (2, 70), (0, 80), (3, 90)]
 }
 
 test "a lesser label makes way for one that shares the held one's target" {

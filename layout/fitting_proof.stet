@@ -26,7 +26,7 @@ proof fn layout_needs_room(labels: [Label], rail: Rail, placed: [Placement]) {
   claim if shows_all(labels, rail, placed, none) { all_fit(labels, rail) }
 
   if not shows_all(labels, rail, placed, none) { return }
-  shown = placed.map(each => Int(each.index))
+  shown = indexes_in(placed)
   permutation_sum(shown, range_list(0, labels.size), index => room_for(labels, rail, index))
   room_adds_up(labels, rail, labels.size)
   if placed.size > 0 { run_needs_its_room(labels, rail, placed, 0, placed.size) }
@@ -42,27 +42,30 @@ proof fn no_layout_needs_less_room(labels: [Label], rail: Rail) {
   }
 }
 
-proof fn sides_need_room(labels: [Label], rail: Rail, placed: [Placement], at: Int) {
+proof fn sides_need_room(labels: [Label], rail: Rail, placed: [Placement], at: Int, cut: Int) {
   require are_spaced(labels, rail, placed, 0, rail.length), 0 <= at < placed.size
-  require keep_list_order(labels, placed, none)
-  claim placed.sum(each => room_before(labels, rail, each.index, placed[at].index))
+  require every each in placed[..at] {
+    each.index != placed[at].index and goes_before(labels, each.index, placed[at].index, cut)
+  }
+
+  require every each in placed[at + 1..] {
+    each.index != placed[at].index and not goes_before(labels, each.index, placed[at].index, cut)
+  }
+
+  claim placed.sum(each => room_before(labels, rail, each.index, placed[at].index, cut))
     <= placed[at].start
-  claim placed.sum(each => room_after(labels, rail, each.index, placed[at].index))
+  claim placed.sum(each => room_after(labels, rail, each.index, placed[at].index, cut))
     <= rail.length - placed[at].end
 
   held = placed[at].index
   (before, after) = (placed[..at], placed[at + 1..])
-  prove every b in 0..placed.size {
-    every a in 0..b { comes_before(labels, placed[a].index, placed[b].index) }
-  }
-
   prove placed == before + [placed[at]] + after
-  prove before.sum(each => room_before(labels, rail, each.index, held))
+  prove before.sum(each => room_before(labels, rail, each.index, held, cut))
     == before.sum(each => room_for(labels, rail, each.index))
-  prove after.sum(each => room_after(labels, rail, each.index, held))
+  prove after.sum(each => room_after(labels, rail, each.index, held, cut))
     == after.sum(each => room_for(labels, rail, each.index))
-  prove before.sum(each => room_after(labels, rail, each.index, held)) == 0
-  prove after.sum(each => room_before(labels, rail, each.index, held)) == 0
+  prove before.sum(each => room_after(labels, rail, each.index, held, cut)) == 0
+  prove after.sum(each => room_before(labels, rail, each.index, held, cut)) == 0
   if at > 0 { run_needs_its_room(labels, rail, placed, 0, at) }
   if at + 1 < placed.size {
     run_needs_its_room(labels, rail, placed, at + 1, placed.size)
@@ -71,28 +74,45 @@ proof fn sides_need_room(labels: [Label], rail: Rail, placed: [Placement], at: I
 
 proof fn hold_needs_room(labels: [Label], rail: Rail, placed: [Placement], held: Size) {
   require held < labels.size
-  claim if shows_all(labels, rail, placed, held) { all_fit_around(labels, rail, held) }
+  claim if shows_all(labels, rail, placed, held) {
+    can_fit_around(labels, rail, range_list(0, labels.size), held)
+  }
 
   if not shows_all(labels, rail, placed, held) { return }
-  shown = placed.map(each => Int(each.index))
+  shown = indexes_in(placed)
   prove range_list(0, labels.size)[held] == held
   prove shown.has(held)
   at = shown.find(held) else 0
-  sides_need_room(labels, rail, placed, at)
-  permutation_sum(
-    shown,
-    range_list(0, labels.size),
-    index => room_before(labels, rail, index, held),
-  )
-  permutation_sum(shown, range_list(0, labels.size), index => room_after(labels, rail, index, held))
+  prove range_list(0, labels.size).count_of(held) == 1
+  prove every other, each in placed {
+    if each.index == held { other == at }
+  }
+
+  prove every b in 0..placed.size {
+    every a in 0..b {
+      target_of(labels, placed[a].index) <= target_of(labels, placed[b].index)
+    }
+  }
+
+  // The layout's own cut is just after the last label before the held one, if they share a target.
+  follows_a_tie = at > 0 and target_of(labels, shown[at - 1]) == target_of(labels, held)
+  cut = if follows_a_tie { shown[at - 1] + 1 } else { 0 }
+  sides_need_room(labels, rail, placed, at, cut)
+  prove shown.sum(index => room_before(labels, rail, index, held, cut))
+    == placed.sum(each => room_before(labels, rail, each.index, held, cut))
+  prove shown.sum(index => room_after(labels, rail, index, held, cut))
+    == placed.sum(each => room_after(labels, rail, each.index, held, cut))
+  prove fit_around(labels, rail, shown, held, cut)
+  fits_in_any_order(labels, rail, shown, range_list(0, labels.size), held, cut)
+  prove fit_around(labels, rail, range_list(0, labels.size), held, cut)
 }
 
 proof fn no_hold_needs_less_room(labels: [Label], rail: Rail, held: Size) {
   require held < labels.size
-  claim all_fit_around(labels, rail, held)
+  claim can_fit_around(labels, rail, range_list(0, labels.size), held)
     or every other: List<Placement> { not shows_all(labels, rail, other, held) }
 
-  if all_fit_around(labels, rail, held) { return }
+  if can_fit_around(labels, rail, range_list(0, labels.size), held) { return }
   prove every other: List<Placement> { not shows_all(labels, rail, other, held) } by {
     hold_needs_room(labels, rail, other, held)
   }

@@ -32,33 +32,4 @@ proof fn has_no_repeats(indexes: [Size]) {
   }
 }
 
-// The two lists sort the first `count` labels by their side of the held one.
-spec fn are_either_side(
-  labels: [Label],
-  held: Size,
-  lower: [Size],
-  higher: [Size],
-  count: Int,
-) -> Bool {
-  (every index in lower { index < count and comes_before(labels, index, held) })
-    and (every index in higher { index < count and comes_before(labels, held, index) })
-    and every index: Size {
-      lower.count_of(index) + higher.count_of(index)
-        == if index < count and index != held { 1 } else { 0 }
-    }
-}
-
-// The two lists need the room that the first `count` labels take on each side of the held one.
-spec fn take_their_room(
-  labels: [Label],
-  rail: Rail,
-  held: Size,
-  lower: [Size],
-  higher: [Size],
-  count: Int,
-) -> Bool {
-  lower.sum(index => room_for(labels, rail, index))
-      == range_list(0, count).sum(index => room_before(labels, rail, index, held))
-    and higher.sum(index => room_for(labels, rail, index))
-      == range_list(0, count).sum(index => room_after(labels, rail, index, held))
-}
+spec fn as_ints(indexes: [Size]) -> [Int] { indexes.map(index => Int(index)) }

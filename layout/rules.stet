@@ -85,28 +85,67 @@ spec fn all_fit(labels: [Label], rail: Rail) -> Bool {
   labels.sum(label => label.size) + (labels.size - 1) * rail.gap <= rail.length
 }
 
+// Which side of the held label another is on. Of the labels that share its target, a cut puts those
+// at lower indexes before it, and the rest after it.
+spec fn goes_before(labels: [Label], index: Int, held: Int, cut: Int) -> Bool {
+  target_of(labels, index) < target_of(labels, held)
+    or (target_of(labels, index) == target_of(labels, held) and index < cut)
+}
+
 // The room that the label at `index` takes from the part of the rail before the held one.
-spec fn room_before(labels: [Label], rail: Rail, index: Int, held: Int) -> Int {
-  if comes_before(labels, index, held) { room_for(labels, rail, index) } else { 0 }
+spec fn room_before(labels: [Label], rail: Rail, index: Int, held: Int, cut: Int) -> Int {
+  claim result >= 0
+
+  if index != held and goes_before(labels, index, held, cut) {
+    room_for(labels, rail, index)
+  } else {
+    0
+  }
 }
 
-spec fn room_after(labels: [Label], rail: Rail, index: Int, held: Int) -> Int {
-  if comes_before(labels, held, index) { room_for(labels, rail, index) } else { 0 }
+spec fn room_after(labels: [Label], rail: Rail, index: Int, held: Int, cut: Int) -> Int {
+  claim result >= 0
+
+  if index != held and not goes_before(labels, index, held, cut) {
+    room_for(labels, rail, index)
+  } else {
+    0
+  }
 }
 
-// The labels on each side of the held one fit between it and that end of the rail, with a gap each.
-spec fn all_fit_around(labels: [Label], rail: Rail, held: Int) -> Bool {
+// Those on each side of the held label fit between it and that end of the rail, with a gap each.
+spec fn fit_around(labels: [Label], rail: Rail, indexes: [Int], held: Int, cut: Int) -> Bool {
   start = target_of(labels, held) - anchor_offset(labels, rail, held)
   end = start + size_of(labels, held)
-  indexes = range_list(0, labels.size)
-  indexes.sum(index => room_before(labels, rail, index, held)) <= start
-    and indexes.sum(index => room_after(labels, rail, index, held)) <= rail.length - end
+  indexes.sum(index => room_before(labels, rail, index, held, cut)) <= start
+    and indexes.sum(index => room_after(labels, rail, index, held, cut)) <= rail.length - end
+}
+
+spec fn can_fit_around(labels: [Label], rail: Rail, indexes: [Int], held: Int) -> Bool {
+  any cut in 0..=labels.size { fit_around(labels, rail, indexes, held, cut) }
+}
+
+spec fn indexes_in(placed: [Placement]) -> [Int] { placed.map(each => Int(each.index)) }
+
+// The held label and another are out of the list's order only if every cut that fits swaps them.
+spec fn swaps_only_if_forced(labels: [Label], rail: Rail, placed: [Placement], held: Int) -> Bool {
+  every cut in 0..=labels.size {
+    if fit_around(labels, rail, indexes_in(placed), held, cut) {
+      every b in 0..placed.size {
+        every a in 0..b {
+          comes_before(labels, placed[a].index, placed[b].index)
+            or (placed[b].index == held and goes_before(labels, placed[a].index, held, cut))
+            or (placed[a].index == held and not goes_before(labels, placed[b].index, held, cut))
+        }
+      }
+    }
+  }
 }
 
 // It's a way to show every label: in order, apart, on the rail and with any held one on its target.
 // That one may be anywhere among those that share its target.
 spec fn shows_all(labels: [Label], rail: Rail, placed: [Placement], held: Size?) -> Bool {
-  is_permutation(placed.map(each => Int(each.index)), range_list(0, labels.size))
+  is_permutation(indexes_in(placed), range_list(0, labels.size))
     and are_spaced(labels, rail, placed, 0, rail.length)
     and keep_list_order(labels, placed, held)
     and every each in placed {
@@ -151,26 +190,16 @@ spec fn is_crowded_out(
     > length
 }
 
-// The same, on its own side of the held label, which is at `placed[at]`.
-spec fn is_crowded_out_beside(
+// The same with a held label, wherever that goes among those that share its target.
+spec fn is_crowded_out_around(
   labels: [Label],
   rail: Rail,
-  placed: [Placement],
+  shown: [Int],
   dropped: Int,
-  at: Int,
+  held: Int,
 ) -> Bool {
-  0 <= at < placed.size
-    and if comes_before(labels, dropped, placed[at].index) {
-      is_crowded_out(labels, rail, placed[..at], dropped, placed[at].start - rail.gap)
-    } else {
-      is_crowded_out(
-        labels,
-        rail,
-        placed[at + 1..],
-        dropped,
-        rail.length - placed[at].end - rail.gap,
-      )
-    }
+  betters = shown.filter(index => matters_more(labels, index, dropped))
+  not can_fit_around(labels, rail, betters + [dropped], held)
 }
 
 // Another way to place the same labels. `starts` goes by their indexes, and is counted in fractions

@@ -49,16 +49,14 @@ pub fn Sides.try_take(edit self, slot: Int, amount: Int) -> Bool {
   @taken.add(slot, amount)
 
   // The cuts only close in, so these loops take n steps over all of the calls.
-  while @taken.through(@last_cut) > @before {
-    decreases @last_cut
+  while @first_cut < @last_cut and @taken.through(@last_cut) > @before {
     invariant fitting <= @last_cut <= old @last_cut
     invariant every cut in @last_cut + 1..@taken.size() - 1 { @taken.held_through(cut) > @before }
 
     @last_cut -= 1
   }
 
-  while @taken.beyond(@first_cut) > @after {
-    decreases fitting - @first_cut
+  while @first_cut < @last_cut and @taken.beyond(@first_cut) > @after {
     invariant old @first_cut <= @first_cut <= fitting
     invariant every cut in 0..@first_cut { @taken.total - @taken.held_through(cut) > @after }
 

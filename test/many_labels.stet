@@ -43,6 +43,12 @@ fn main() {
   around = labelrail.spread_around(alike, rail, count / 2)
   check_block("held block", around, 699_999_750_000 - count / 2 * 500_001, 500_001)
 
+  // There's room for just a thousand before the held label, so it passes all of the rest.
+  near_start = Label { ..inside, target: 1000 * 500_001 + 250_000 }
+  passed = labelrail.spread_around(List.filled(count, near_start), rail, count - 1)
+  check("passing", passed, 0)
+  if passed.placed[1000].index != count - 1 { panic("passing: the held label is out of place") }
+
   var rng = random.new(1)
   var scattered = List.filled_by(count, _ => Label {
     target: rng.below(rail.length),
