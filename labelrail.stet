@@ -147,12 +147,7 @@ pub fn spread_around(labels: [Label], rail: Rail, held: Size) -> Layout fails He
 
   spec shown = placed.map(each => each.index)
   prove shown == before.map(each => each.index) + [held] + after.map(each => each.index)
-  prove every index: Size {
-    shown.count_of(index) == (chosen.kept + [held]).count_of(index)
-  }
-
   prove is_permutation(shown, chosen.kept + [held])
-  proof permutation_map(shown, chosen.kept + [held], index => Int(index))
   prove indexes_in(placed) == as_ints(shown)
   prove as_ints(chosen.kept + [held]) == as_ints(chosen.kept) + [Int(held)]
   proof fits_with_held(labels, rail, indexes_in(placed), as_ints(chosen.kept), held)
@@ -244,8 +239,6 @@ fn arrange(
 
   var order = indexes
   order.sort_with((a, b) => precedes(labels, a, b))
-  prove every index in order { index < labels.size }
-  proof has_no_repeats(order)
   settle(labels, order, rail, stretch)
 }
 

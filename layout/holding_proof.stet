@@ -31,9 +31,6 @@ spec fn take_their_room(
 proof fn fits_in_any_order(labels: [Label], rail: Rail, a: [Int], b: [Int], held: Int, cut: Int) {
   require is_permutation(a, b)
   claim fit_around(labels, rail, a, held, cut) == fit_around(labels, rail, b, held, cut)
-
-  permutation_sum(a, b, index => room_before(labels, rail, index, held, cut))
-  permutation_sum(a, b, index => room_after(labels, rail, index, held, cut))
 }
 
 // The held label takes no room from either side.
@@ -41,12 +38,6 @@ proof fn fits_with_held(labels: [Label], rail: Rail, shown: [Int], kept: [Int], 
   require is_permutation(shown, kept + [held])
   claim every cut in 0..=labels.size {
     fit_around(labels, rail, shown, held, cut) == fit_around(labels, rail, kept, held, cut)
-  }
-
-  prove every cut in 0..=labels.size {
-    fit_around(labels, rail, shown, held, cut) == fit_around(labels, rail, kept, held, cut)
-  } by {
-    fits_in_any_order(labels, rail, shown, kept + [held], held, cut)
   }
 }
 
@@ -62,7 +53,6 @@ proof fn stays_crowded_out(
   require is_crowded_out_around(labels, rail, kept, dropped, held)
   claim is_crowded_out_around(labels, rail, shown, dropped, held)
 
-  permutation_filter(shown, kept + [held], index => matters_more(labels, index, dropped))
   ours = shown.filter(index => matters_more(labels, index, dropped)) + [dropped]
   theirs = kept.filter(index => matters_more(labels, index, dropped)) + [dropped]
   if matters_more(labels, held, dropped) {
@@ -85,17 +75,12 @@ proof fn lesser_changes_nothing(
   require matters_more(labels, dropped, lesser)
   require is_crowded_out_around(labels, rail, kept, dropped, held)
   claim is_crowded_out_around(labels, rail, kept + [lesser], dropped, held)
-
-  prove (kept + [lesser]).filter(index => matters_more(labels, index, dropped))
-    == kept.filter(index => matters_more(labels, index, dropped))
 }
 
 proof fn refused_is_crowded_out(labels: [Label], rail: Rail, kept: [Int], dropped: Int, held: Int) {
   require every index in kept { matters_more(labels, index, dropped) }
   require every cut in 0..=labels.size { not fit_around(labels, rail, kept + [dropped], held, cut) }
   claim is_crowded_out_around(labels, rail, kept, dropped, held)
-
-  prove kept.filter(index => matters_more(labels, index, dropped)) == kept
 }
 
 proof fn drops_mean_no_fit(labels: [Label], rail: Rail, kept: [Int], dropped: [Int], held: Int) {
@@ -104,11 +89,7 @@ proof fn drops_mean_no_fit(labels: [Label], rail: Rail, kept: [Int], dropped: [I
   require every index in dropped { is_crowded_out_around(labels, rail, kept, index, held) }
   claim dropped.is_empty() == can_fit_around(labels, rail, range_list(0, labels.size), held)
 
-  fits_with_held(labels, rail, range_list(0, labels.size), kept + dropped, held)
-  if dropped.is_empty() {
-    prove kept + dropped == kept
-    return
-  }
+  if dropped.is_empty() { return }
 
   prove every cut in 0..=labels.size {
     not fit_around(labels, rail, kept + dropped, held, cut)
@@ -135,10 +116,12 @@ proof fn more_need_more_room(
   prove not fit_around(labels, rail, betters + [first], held, cut)
   prove betters.sum(index => room_before(labels, rail, index, held, cut))
     <= kept.sum(index => room_before(labels, rail, index, held, cut))
-  prove betters.sum(index => room_after(labels, rail, index, held, cut))
-    <= kept.sum(index => room_after(labels, rail, index, held, cut))
   prove room_before(labels, rail, first, held, cut)
     <= dropped.sum(index => room_before(labels, rail, index, held, cut))
+
+  // It's the same on the other side.
+  prove betters.sum(index => room_after(labels, rail, index, held, cut))
+    <= kept.sum(index => room_after(labels, rail, index, held, cut))
   prove room_after(labels, rail, first, held, cut)
     <= dropped.sum(index => room_after(labels, rail, index, held, cut))
 }

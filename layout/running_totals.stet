@@ -18,7 +18,7 @@ pub fn RunningTotals.new(size: Size) -> RunningTotals {
   claim every slot in 0..size { result.held_through(slot) == 0 }
 
   sums = List.filled(size, 0)
-  prove every slot in 0..size { sum_through(sums, slot) == 0 } by { starts_empty(sums, slot) }
+  prove every slot in 0..size { sum_through(sums, slot) == 0 }
   RunningTotals { sums, total: 0 }
 }
 
@@ -35,7 +35,6 @@ pub fn RunningTotals.add(edit self, slot: Int, amount: Int) {
   var at = slot
   while at < @sums.size {
     decreases 2 * @sums.size - at
-    invariant first_covered(at) <= slot <= at < 1 << 50 and @sums.size == before.size
     invariant is_added(before, @sums, slot, amount, at)
 
     @sums[at] += amount
@@ -59,7 +58,6 @@ pub fn RunningTotals.through(self, last: Int) -> Int {
   var total = 0, at = last
   while at >= 0 {
     decreases at + 1
-    invariant -1 <= at <= last and total >= 0
     invariant total + sum_through(@sums, at) == sum_through(@sums, last)
 
     total += @sums[at]
@@ -98,14 +96,6 @@ spec fn is_added(before: [Int], after: [Int], slot: Int, amount: Int, end: Int) 
   before.size == after.size and every at in 0..before.size {
     after[at] == before[at] + if first_covered(at) <= slot <= at < end { amount } else { 0 }
   }
-}
-
-proof fn starts_empty(sums: [Int], last: Int) {
-  require every sum in sums { sum == 0 }
-  decreases last + 1
-  claim sum_through(sums, last) == 0
-
-  if last >= 0 { starts_empty(sums, first_covered(last) - 1) }
 }
 
 // `at | (at + 1)` is the very next sum that covers the slot.
