@@ -188,6 +188,11 @@ test "the ranges are the README's" {
   expect Importance.of(each(0, most_important + 1)) is none
 }
 
+test "the defaults are the README's" {
+  expect Label { target: 0, size: 0 }.importance == 1
+  expect Rail { length: 0 } == Rail { length: 0, gap: 0, anchor: :center }
+}
+
 test "one part in ten billion decides which label moves, at the far end of the rail" {
   (first, second) = (limit - 30, limit - 21)
   first_wins = [label(first, 10, most_important), label(second, 10, most_important - 1)]
