@@ -67,7 +67,7 @@ These hold for both calls and for every input. They rely on the standard library
 - No other such placing of the same labels in the same order, in whole units, has less weighted squared movement. One that has just as little has no label further along the rail, so each placed label has only one right position.
 - Any placing in fractions of a unit can be brought within half a unit of this one at no extra cost, so only rounding separates it from the exact best. Movement is measured at the anchor, so this doesn't count the half unit by which the center of an odd size was already rounded.
 - The held label is placed exactly at its target. The call fails exactly when it would hang off the rail, and the failure names it.
-- Nothing is dropped if there's any way to show every label in order, on the rail and the gap apart. For `spread`, that's exactly when their sizes and the gaps between them fit in the rail. For `spread_around`, it's exactly when those on each side of the held label, with one gap each, fit between it and that end, with the held label in some place among those that share its target.
+- Nothing is dropped if there's any way to show every label on the rail and the gap apart, in the order of their targets and then of your list (which a held label may leave). For `spread`, that's exactly when their sizes and the gaps between them fit in the rail. For `spread_around`, it's exactly when those on each side of the held label, with one gap each, fit between it and that end, with the held label in some place among those that share its target.
 - A label is dropped only if it can't fit with the placed labels that outrank it and any held label, whichever of those places that one takes.
 - Every label is either placed or dropped, once, and `dropped` is sorted.
 - A call always ends, and doesn't panic if `held` is in the list and memory lasts. That covers the indexes and sums that the package still tests as it runs, so none of those tests can fail.
