@@ -1,19 +1,25 @@
 # Notes
 
 ## Open questions about the spec
-- **May a small label stay when a larger, more important one has to go?** Here it may. The least important go first, but any that fit in the room that's left are put back. The stricter reading would empty the whole rail for one important label that's too long for it.
-- **What if the held label would hang off the rail at its target?** The call fails, since the label can't be both exactly in place and on the rail.
-- **In what order do labels with the same target go?** In the order of the caller's list, so that they don't swap as the selection changes. Only the held label leaves that order, and only to save a label from being dropped. Another order may move them less. If their sizes differ and both sides of the held label are nearly full, another may also show more: with notes of 70, 10 and 20 that all want to start at 20 on a rail of 100, holding the 10 drops the 20, which would fit before it. Finding the best order is NP-hard in both cases, so the alternative is a search that's only practical for a few.
-- **Where is the center of a label with an odd size?** It's the middle unit, and movement is measured from there: one of size 5 with its target at 50 covers 48 to 53. That rounds before the layout does, so two such labels cover 46 to 56, where their true centers would give 45 to 55. The alternative is to measure in half units, and then a held label of odd size is half a unit off its target.
+None.
 
 ## Rules that must always hold
 1. My labels come in the order of their targets, so their connectors never cross.
-2. No two labels are closer than the gap I asked for, and none hangs off the rail.
-3. My labels move as little as they can: their weighted squared movement is the smallest possible, before rounding. Where two layouts tie, I get the one further along the rail.
+2. No two labels are closer than the gap I asked for. None hangs off the rail, unless I'm selecting and allow an overhang. Even then no selected label does, and no other does further than I allowed or further than it has to, with the selected ones where they are.
+3. My labels move as little as they can: their weighted squared movement is the smallest possible, before rounding. Where two layouts tie, I get the one further along the rail. When I select, each selected label is as near its target as it can be, given those that I selected before it, and the rest then move as little as they can.
 4. The label that I hold is shown, exactly at its target.
-5. Nothing is dropped if everything fits, and no label is dropped to make room for a less important one, unless I hold that one. With a held label, everything fits when the labels before it fit between it and the start of the rail, and those after it between it and the end, each with one gap. It may take any place among the labels that share its target. Otherwise, room on one side is no help to the other.
+5. Nothing is dropped if everything fits, and no label is dropped to make room for a less important one, unless I hold or select that one. A selected label gives way only to those that I selected before it. With a held label, everything fits when the labels before it fit between it and the start of the rail, and those after it between it and the end, each with one gap. It may take any place among the labels that share its target. Otherwise, room on one side is no help to the other.
 6. No label goes missing: each is either placed or reported as dropped, once.
+7. If the plain layout shows every label that I select, selecting shows exactly the same labels, in the same order.
 
 ## Other rules
 - A label of size 0 is allowed, and still keeps the gap from its neighbors.
 - An importance of 0 isn't allowed, since such a label would have no best place.
+- A small label may stay when a larger, more important one has to go.
+- An exact hold fails if the label would hang off the rail at its target.
+- Labels with the same target aren't reordered freely, even where another order would move them less or show more. They keep the order of my list. Only a held label leaves it, and only to save a label from being dropped. A selected one never does.
+- The center of an odd size is rounded down before the layout, and movement is measured from there. So two labels of size 5 with their targets at 50 cover 46 to 56.
+- Selecting never refuses. An empty selection gives exactly the plain layout, whatever the overhangs, and a label named twice counts where it's first named. An index outside my list panics, as with a hold.
+- Selecting gives out room over the whole rail: to the selected labels in the order selected, and then to the rest by importance. Overhangs add none. A selected label that doesn't fit is dropped, and has no further effect.
+- Importance plays no part in where a selected label goes.
+- Each overhang is 0 unless given, and has the range of a length. Unselected labels pass an end only when those between it and the nearest selected label don't fit there, and are then packed against that one, exactly the gap apart.
