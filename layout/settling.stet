@@ -15,6 +15,31 @@ fn settle(labels: [Label], order: [Size], rail: Rail, stretch: Stretch) -> List<
   claim are_spaced(labels, rail, result, stretch.from, stretch.to - rail.gap)
   claim is_settled(labels, rail, result, stretch.from, stretch.to - rail.gap)
 
+  packing = pack(labels, order, rail)
+  high = stretch.to - packing.size
+  shifts = pooling.fit(packing.wanted, stretch.from, high)
+  placed = place_shifted(labels, order, rail, packing.starts, shifts)
+
+  spec end = stretch.to - rail.gap
+  prove stand_for(labels, rail, placed, packing.wanted, shifts)
+  prove are_packed(rail, placed, shifts, high, end)
+  prove every rival: Rival {
+    if rival.is_spaced(rail, placed, stretch.from, end) { rival.is_beaten(labels, rail, placed) }
+  } by {
+    rival_is_no_better(labels, rail, placed, packing.wanted, shifts, stretch.from, high, end, rival)
+  }
+
+  placed
+}
+
+// Labels packed tightly from 0. `wanted` has the shift that would bring each to its target, and
+// `size` includes a gap after the last.
+type Packing { starts: List<Int>, wanted: List<pooling.Point>, size: Int }
+
+fn pack(labels: [Label], order: [Size], rail: Rail) -> Packing {
+  proved require every index in order { index < labels.size }
+  proved require order.sum(index => room_for(labels, rail, index)) <= rail.length + rail.gap
+
   var wanted = List<pooling.Point>(), packed_starts = List<Int>(), packed_size = 0
   for done, index in order {
     invariant wanted.size == done and packed_starts.size == done
@@ -48,7 +73,16 @@ fn settle(labels: [Label], order: [Size], rail: Rail, stretch: Stretch) -> List<
     packed_size += rail.footprint(label)
   }
 
-  shifts = pooling.fit(wanted, stretch.from, stretch.to - packed_size)
+  Packing { starts: packed_starts, wanted, size: packed_size }
+}
+
+fn place_shifted(
+  labels: [Label],
+  order: [Size],
+  rail: Rail,
+  packed_starts: [Int],
+  shifts: [pooling.Value],
+) -> List<Placement> {
   var placed = List<Placement>()
   for at, index in order {
     invariant placed.size == at
@@ -59,16 +93,6 @@ fn settle(labels: [Label], order: [Size], rail: Rail, stretch: Stretch) -> List<
     }
 
     placed.push(rail.place(labels[index], index, packed_starts[at] + shifts[at]))
-  }
-
-  spec high = stretch.to - packed_size
-  spec end = stretch.to - rail.gap
-  prove stand_for(labels, rail, placed, wanted, shifts)
-  prove are_packed(rail, placed, shifts, high, end)
-  prove every rival: Rival {
-    if rival.is_spaced(rail, placed, stretch.from, end) { rival.is_beaten(labels, rail, placed) }
-  } by {
-    rival_is_no_better(labels, rail, placed, wanted, shifts, stretch.from, high, end, rival)
   }
 
   placed
