@@ -10,8 +10,9 @@ must not panic
 must terminate
 
 part layout/dropping, layout/fitting_proof, layout/holding_proof, layout/lemmas
-part layout/movement_proof, layout/rules, layout/settling
+part layout/movement_proof, layout/rules, layout/selecting, layout/settling
 
+import ./layout/pinning
 import ./layout/pooling
 import ./layout/sides { Sides }
 
@@ -73,7 +74,7 @@ pub fn spread(labels: [Label], rail: Rail) -> Layout {
   proof room_adds_up(labels, rail, labels.size)
 
   whole = Stretch { from: 0, to: rail.length + rail.gap }
-  choice = choose(labels, rail, whole.to)
+  choice = choose(labels, rail, [], whole.to)
   spec chosen = choice
   placed = arrange(labels, choice.kept, rail, whole)
 
@@ -170,6 +171,17 @@ pub fn spread_around(labels: [Label], rail: Rail, held: Size) -> Layout fails He
   Layout { placed, dropped: choice.dropped.sorted() }
 }
 
+// Like `spread`, but favors the labels whose indexes are in `selected`, first choice first. They
+// get their room before the rest, and each goes as near its target as the earlier ones allow.
+// Unlike a hold, that costs no label its place if `spread` shows the selected ones too.
+pub fn spread_selected(labels: [Label], rail: Rail, selected: [Size]) -> Layout {
+  require every index in selected { index < labels.size }
+
+  choice = choose(labels, rail, selected, rail.length + rail.gap)
+  placed = arrange_selected(labels, choice.kept, rail, selected)
+  Layout { placed, dropped: choice.dropped.sorted() }
+}
+
 fn indexes_of(labels: [Label]) -> List<Size> {
   claim result.size == labels.size and every at in 0..result.size { result[at] == at }
   claim every index: Size {
@@ -237,9 +249,13 @@ fn arrange(
   claim keep_list_order(labels, result, none)
   claim is_settled(labels, rail, result, stretch.from, stretch.to - rail.gap)
 
+  settle(labels, in_rail_order(labels, indexes), rail, stretch)
+}
+
+fn in_rail_order(labels: [Label], take indexes: List<Size>) -> List<Size> {
   var order = indexes
   order.sort_with((a, b) => precedes(labels, a, b))
-  settle(labels, order, rail, stretch)
+  order
 }
 
 // The order along the rail.

@@ -175,6 +175,53 @@ test "a label can be held against either end of the rail, but not past it" {
   }
 }
 
+test "selecting a label keeps the one that holding it drops" {
+  labels = [label(10, 20), label(20, 20), label(30, 20)]
+  rail = Rail { length: 100, gap: 2 }
+  layout = spread_selected(labels, rail, [1])
+  expect layout.starts() == [(0, 0), (1, 22), (2, 44)] and layout.dropped.is_empty()
+  expect layout.placed[1].connector == Connector { from: 20, to: 32 }
+  expect spread_around(labels, rail, 1).dropped == [0]
+}
+
+test "a label that can't be held can be selected" {
+  labels = [label(97, 20), label(80, 20)]
+  rail = Rail { length: 100, gap: 2 }
+  layout = spread_selected(labels, rail, [0])
+  expect layout.starts() == [(1, 58), (0, 80)] and layout.dropped.is_empty()
+  expect spread_around(labels, rail, 0) fails HeldOffRail { index: 0 }
+}
+
+test "selecting changes which are shown only if the selected label wasn't" {
+  labels = [label(40, 20, 3), label(46, 20, 2), label(70, 20, 2), label(50, 40)]
+  rail = Rail { length: 100, gap: 2 }
+  plain = spread_selected(labels, rail, [])
+  expect plain.starts() == [(0, 21), (1, 43), (2, 65)] and plain.dropped == [3]
+
+  shown = spread_selected(labels, rail, [1])
+  expect shown.starts() == [(0, 14), (1, 36), (2, 60)] and shown.dropped == [3]
+
+  hidden = spread_selected(labels, rail, [3])
+  expect hidden.starts() == [(0, 0), (1, 22), (3, 44)] and hidden.dropped == [2]
+}
+
+test "the first choice has its way, and a label counts where it's first named" {
+  labels = [label(80, 20), label(90, 20, 5), label(100, 20), label(110, 20, 9)]
+  rail = Rail { length: 200 }
+  expect spread_selected(labels, rail, [0, 2]).starts() == [(0, 70), (1, 90), (2, 110), (3, 130)]
+  expect spread_selected(labels, rail, [2, 0]).starts() == [(0, 50), (1, 70), (2, 90), (3, 110)]
+  expect spread_selected(labels, rail, [2, 0, 2]) == spread_selected(labels, rail, [2, 0])
+}
+
+test "labels between two selected ones settle as usual, in the room that's left" {
+  labels = [label(10, 10), label(50, 10, 9), label(50, 10), label(90, 10)]
+  expect spread_selected(labels, plain_rail, [3, 0]).starts() == [(0, 5), (1, 44), (2, 54), (3, 85)]
+}
+
+test "selecting nothing from no labels makes an empty layout" {
+  expect spread_selected([], Rail { length: 0, gap: 5 }, []) == Layout { placed: [], dropped: [] }
+}
+
 const limit = 1_000_000_000_000
 const most_important = 10_000_000_000
 const longest_rail = Rail { length: limit, anchor: :start }

@@ -4,9 +4,9 @@ part of labelrail
 
 type Choice { kept: List<Size>, dropped: List<Size> }
 
-// Gives out the room from the most important label down. One that doesn't fit is dropped, but
-// that's no reason to drop the smaller ones after it.
-fn choose(labels: [Label], rail: Rail, room: Int) -> Choice {
+// Gives out the room to the selected labels in turn, and then from the most important label down.
+// One that doesn't fit is dropped, but that's no reason to drop the smaller ones after it.
+fn choose(labels: [Label], rail: Rail, selected: [Size], room: Int) -> Choice {
   proved require room >= 0
   claim every index: Size {
     result.kept.count_of(index) + result.dropped.count_of(index)
@@ -21,7 +21,7 @@ fn choose(labels: [Label], rail: Rail, room: Int) -> Choice {
       > room
   }
 
-  ranked = by_rank(labels)
+  ranked = by_turn(labels, selected)
   proof permutation_sum(
     as_ints(ranked),
     range_list(0, labels.size),
@@ -144,6 +144,18 @@ fn choose_around(
 fn slot_of(labels: [Label], index: Size, held: Size) -> Int {
   (target, held_target) = (labels[index].target, labels[held].target)
   if target < held_target { 0 } else if target == held_target { index + 1 } else { labels.size + 1 }
+}
+
+// The indexes of all the labels: the selected ones in turn, and then the rest by rank.
+fn by_turn(labels: [Label], selected: [Size]) -> List<Size> {
+  if selected.is_empty() { return by_rank(labels) }
+
+  turns = turns_of(labels, selected)
+  var ranked = indexes_of(labels)
+  ranked.sort_with(
+    (a, b) => turns[a] < turns[b] or (turns[a] == turns[b] and outranks(labels, a, b))
+  )
+  ranked
 }
 
 // The indexes of all the labels, from the most important down.
