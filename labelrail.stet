@@ -32,6 +32,9 @@ pub type Anchor = center | start
 // The rail runs from 0 to `length`. The gap is kept between labels, and not at the rail's ends.
 pub data Rail { length: Length, gap: Length = 0, anchor: Anchor = :center }
 
+// How far past each end of the rail the labels that aren't selected may reach.
+pub data Overhang { before: Length = 0, after: Length = 0 }
+
 // The line that ties a label to what it names. It runs from the label's target to its anchor, and
 // both are positions along the rail. How far apart they are across it is up to whoever draws them.
 pub data Connector { from: Int, to: Int }
@@ -173,12 +176,19 @@ pub fn spread_around(labels: [Label], rail: Rail, held: Size) -> Layout fails He
 
 // Like `spread`, but favors the labels whose indexes are in `selected`, first choice first. They
 // get their room before the rest, and each goes as near its target as the earlier ones allow.
-// Unlike a hold, that costs no label its place if `spread` shows the selected ones too.
-pub fn spread_selected(labels: [Label], rail: Rail, selected: [Size]) -> Layout {
+// Unlike a hold, that costs no label its place if `spread` shows the selected ones too. The rest
+// may be pushed past the rail's ends as far as `overhang` says, which makes no room for more of
+// them.
+pub fn spread_selected(
+  labels: [Label],
+  rail: Rail,
+  selected: [Size],
+  overhang: Overhang = Overhang {},
+) -> Layout {
   require every index in selected { index < labels.size }
 
   choice = choose(labels, rail, selected, rail.length + rail.gap)
-  placed = arrange_selected(labels, choice.kept, rail, selected)
+  placed = arrange_selected(labels, choice.kept, rail, selected, overhang)
   Layout { placed, dropped: choice.dropped.sorted() }
 }
 

@@ -222,6 +222,44 @@ test "selecting nothing from no labels makes an empty layout" {
   expect spread_selected([], Rail { length: 0, gap: 5 }, []) == Layout { placed: [], dropped: [] }
 }
 
+test "notes slide out before the rail's start, as far as they may and no further than they must" {
+  notes = [label(10, 40), label(20, 40), label(30, 40), label(200, 40)]
+  margin = Rail { length: 300, gap: 5, anchor: :start }
+  (little, plenty) = (Overhang { before: 25 }, Overhang { before: 500 })
+  on_rail = [(0, 0), (1, 45), (2, 90), (3, 200)]
+  expect spread_selected(notes, margin, [2]).starts() == on_rail
+  expect spread_selected(notes, margin, [2], little).starts()
+    == [(0, -25), (1, 20), (2, 65), (3, 200)]
+  expect spread_selected(notes, margin, [2], plenty).starts()
+    == [(0, -60), (1, -15), (2, 30), (3, 200)]
+  expect spread_selected(notes, margin, [2, 1], plenty).starts()
+    == [(0, -45), (1, 0), (2, 45), (3, 200)]
+  expect spread_selected(notes, margin, [3], plenty).starts() == on_rail
+  expect spread_selected(notes, margin, [], plenty).starts() == on_rail
+}
+
+test "labels slide out past the rail's end too, but not a selected one" {
+  labels = [label(70, 20), label(80, 20), label(95, 20)]
+  (little, plenty) = (Overhang { after: 12 }, Overhang { after: 50 })
+  expect spread_selected(labels, plain_rail, [0]).starts() == [(0, 40), (1, 60), (2, 80)]
+  expect spread_selected(labels, plain_rail, [0], little).starts() == [(0, 52), (1, 72), (2, 92)]
+  expect spread_selected(labels, plain_rail, [0], plenty).starts() == [(0, 60), (1, 80), (2, 100)]
+  expect spread_selected(labels, plain_rail, [2], plenty).starts() == [(0, 40), (1, 60), (2, 80)]
+}
+
+test "a selected label doesn't pass one that shares its target" {
+  notes = [label(0, 40), label(0, 40)]
+  margin = Rail { length: 1000, anchor: :start }
+  expect spread_selected(notes, margin, [1]).starts() == [(0, 0), (1, 40)]
+  expect spread_selected(notes, margin, [1], Overhang { before: 40 }).starts() == [(0, -40), (1, 0)]
+}
+
+test "an overhang makes no room, and a selected label that doesn't fit has no effect" {
+  labels = [label(20, 60), label(50, 60, 9), label(90, 30), label(50, 120)]
+  layout = spread_selected(labels, plain_rail, [3, 0, 1], Overhang { before: 500, after: 500 })
+  expect layout.starts() == [(0, 0), (2, 70)] and layout.dropped == [1, 3]
+}
+
 const limit = 1_000_000_000_000
 const most_important = 10_000_000_000
 const longest_rail = Rail { length: limit, anchor: :start }
@@ -238,6 +276,7 @@ test "the ranges are the README's" {
 test "the defaults are the README's" {
   expect Label { target: 0, size: 0 }.importance == 1
   expect Rail { length: 0 } == Rail { length: 0, gap: 0, anchor: :center }
+  expect Overhang {} == Overhang { before: 0, after: 0 }
 }
 
 test "one part in ten billion decides which label moves, at the far end of the rail" {
@@ -264,6 +303,17 @@ test "a label or a gap can take the whole of the longest rail" {
   expect spread([lowest, lowest, lowest], rail).starts() == [(0, 0), (1, limit)]
   expect spread_around([lowest, highest], rail, 1).starts() == [(0, 0), (1, limit)]
   expect spread_around([lowest, label(limit / 2, limit), highest], rail, 1).dropped == [0, 2]
+}
+
+test "a label can hang a whole rail's length off either end of the longest rail" {
+  overhang = Overhang { before: limit, after: limit }
+  expect spread_selected([label(-limit, limit), label(-limit, 0)], longest_rail, [1], overhang)
+      .starts()
+    == [(0, -limit), (1, 0)]
+
+  rail = Rail { length: limit, gap: limit }
+  expect spread_selected([label(limit, 0), label(limit, 0)], rail, [0], overhang).starts()
+    == [(0, limit), (1, 2 * limit)]
 }
 
 expect "{HeldOffRail { index: 3 }}" == "label 3 can't be held, as it would hang off the rail"

@@ -150,7 +150,7 @@ fn slot_of(labels: [Label], index: Size, held: Size) -> Int {
 fn by_turn(labels: [Label], selected: [Size]) -> List<Size> {
   if selected.is_empty() { return by_rank(labels) }
 
-  turns = turns_of(labels, selected)
+  turns = Turns(labels, selected).by_index
   var ranked = indexes_of(labels)
   ranked.sort_with(
     (a, b) => turns[a] < turns[b] or (turns[a] == turns[b] and outranks(labels, a, b))

@@ -4,7 +4,7 @@
 part pooling_proof
 
 // The limits keep the sums in an i128, however many points there are.
-const max_value = 3_000_000_000_000
+pub const max_value = 3_000_000_000_000
 const max_weight = 10_000_000_000
 
 pub type Value = Int where -max_value <= it <= max_value

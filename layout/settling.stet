@@ -9,7 +9,8 @@ part of labelrail
 fn settle(labels: [Label], order: [Size], rail: Rail, stretch: Stretch) -> List<Placement> {
   proved require every index in order { index < labels.size }
   proved require every at in 1..order.size { comes_before(labels, order[at - 1], order[at]) }
-  proved require 0 <= stretch.from, stretch.to <= rail.length + rail.gap
+  proved require -pooling.max_value <= stretch.from, stretch.to <= pooling.max_value
+  proved require order.sum(index => room_for(labels, rail, index)) <= rail.length + rail.gap
   proved require order.sum(index => room_for(labels, rail, index)) <= stretch.to - stretch.from
   claim result.map(each => each.index) == order
   claim are_spaced(labels, rail, result, stretch.from, stretch.to - rail.gap)
