@@ -1,6 +1,6 @@
-// Checks whole layouts against the spec's words, using nothing of the package's but its two calls.
+// Checks whole layouts against the spec's words, using nothing of the package's but its calls.
 
-import labelrail { Anchor, Importance, Label, Layout, Rail }
+import labelrail { Anchor, Importance, Label, Layout, Overhang, Rail }
 
 type Target = Int where -5 <= it <= 65
 type SmallSize = Int where 0 <= it <= 20
@@ -104,15 +104,18 @@ test "huge labels that pull from both ends of the range are placed to the unit" 
   gap: SmallGap,
   anchor: Anchor,
 ) {
-  labels = crowd.map(((target, size, jitter, weight)) => Label {
+  labels = huge_labels(crowd)
+  for question in questions(labels, Rail { length: limit, gap: gap * (limit / 100), anchor }) {
+    _ = question.checked_layout()
+  }
+}
+
+fn huge_labels(crowd: HugeCrowd) -> List<Label> {
+  crowd.map(((target, size, jitter, weight)) => Label {
     target: target * (limit / 20) - target.sign() * jitter,
     size: size * (limit / 20) + jitter,
     importance: weight.importance,
   })
-
-  for question in questions(labels, Rail { length: limit, gap: gap * (limit / 100), anchor }) {
-    _ = question.checked_layout()
-  }
 }
 
 data Question { labels: List<Label>, rail: Rail, held: Size? }
@@ -208,27 +211,33 @@ fn Question.fits_in_order(self, order: [Size]) -> Bool {
 // The search takes twice as long for each label. Every crowd in this file is within this limit.
 const most_to_search = 9
 
-// Tries every choice of which neighbors touch, in exact arithmetic. The layout has to be the
-// cheapest of those in whole units, and of equally cheap ones, the furthest along the rail.
 fn Question.check_starts(self, layout: Layout) {
   shown = layout.placed.map(placement => placement.index)
+  expect @best_whole_starts(shown, 0, @rail.length)
+    == layout.placed.map(placement => placement.start)
+}
+
+// Tries every choice of which neighbors touch, in exact arithmetic. This is the cheapest of those
+// in whole units within from..to, and of equally cheap ones, the furthest along the rail.
+fn Question.best_whole_starts(self, shown: [Size], from: Int, to: Int) -> List<Int>? {
   var candidates = List<List<Int>>()
   for touching in 0..(1 << max(shown.size - 1, 0)) {
     var starts = List<Int>()
     for at in 0..shown.size {
-      if (touching >> at) % 2 == 0 { starts.append(@whole_run_starts(shown[starts.size..at + 1])) }
+      if (touching >> at) % 2 == 0 {
+        starts.append(@whole_run_starts(shown[starts.size..at + 1], from, to))
+      }
     }
 
-    if @is_allowed(shown, starts) { candidates.push(starts) }
+    if @is_allowed(shown, starts, from, to) { candidates.push(starts) }
   }
 
-  best = candidates.min_by(starts => (@cost(shown, starts), -starts.sum()))
-  expect best == layout.placed.map(placement => placement.start)
+  candidates.min_by(starts => (@cost(shown, starts), -starts.sum()))
 }
 
 // The best whole starts for labels that all touch. It compares the costs on each side of their
 // mean, so that it has no rule for rounding to share with the package.
-fn Question.whole_run_starts(self, run: [Size]) -> List<Int> {
+fn Question.whole_run_starts(self, run: [Size], from: Int, to: Int) -> List<Int> {
   var offsets = List<Int>(), next = 0, pull = i128(0), weight = 0, fixed_start: Int? = none
   for index in run {
     offsets.push(next)
@@ -241,17 +250,17 @@ fn Question.whole_run_starts(self, run: [Size]) -> List<Int> {
   if fixed_start is some(fixed) { return offsets.map(offset => fixed + offset) }
 
   below = Int(pull.floor_div(weight))
-  last_start = @rail.length + @rail.gap - next
-  earlier = offsets.map(offset => below.clamp(0, last_start) + offset)
-  later = offsets.map(offset => (below + 1).clamp(0, last_start) + offset)
+  last_start = to + @rail.gap - next
+  earlier = offsets.map(offset => below.clamp(from, last_start) + offset)
+  later = offsets.map(offset => (below + 1).clamp(from, last_start) + offset)
   if @cost(run, earlier) < @cost(run, later) { earlier } else { later }
 }
 
-fn Question.is_allowed(self, shown: [Size], starts: [Int]) -> Bool {
-  var earliest = 0
+fn Question.is_allowed(self, shown: [Size], starts: [Int], from: Int, to: Int) -> Bool {
+  var earliest = from
   for at, index in shown {
     end = starts[at] + @labels[index].size
-    if starts[at] < earliest or end > @rail.length { return false }
+    if starts[at] < earliest or end > to { return false }
     earliest = end + @rail.gap
   }
 
@@ -328,4 +337,160 @@ fn Question.wanted_start(self, index: Size) -> Int { @labels[index].target - @an
 
 fn Question.anchor_offset(self, index: Size) -> Int {
   if @rail.anchor == :center { @labels[index].size / 2 } else { 0 }
+}
+
+// Picks are taken modulo the number of labels, so they often repeat.
+type Picks = List<u8> where it.size <= 6
+type SmallOverhang = Int where 0 <= it <= 30
+
+test "selecting on a crowded rail keeps every rule" (
+  crowd: Crowd,
+  length: ShortLength,
+  gap: SmallGap,
+  anchor: Anchor,
+  picks: Picks,
+  before: SmallOverhang,
+  after: SmallOverhang,
+) {
+  labels = crowd.map(((target, size, importance)) => Label { target, size, importance })
+  check_selections(labels, Rail { length, gap, anchor }, picks, Overhang { before, after })
+}
+
+test "selecting among labels that want the same few spots keeps every rule" (
+  crowd: TiedCrowd,
+  gap: SmallGap,
+  anchor: Anchor,
+  picks: Picks,
+  before: SmallOverhang,
+  after: SmallOverhang,
+) {
+  labels = crowd.map(((spot, size, importance)) => Label { target: spot * 26, size, importance })
+  check_selections(labels, Rail { length: 80, gap, anchor }, picks, Overhang { before, after })
+}
+
+test "selecting among huge labels is exact" (
+  crowd: HugeCrowd,
+  gap: SmallGap,
+  anchor: Anchor,
+  picks: Picks,
+  overhang: Overhang,
+) {
+  rail = Rail { length: limit, gap: gap * (limit / 100), anchor }
+  check_selections(huge_labels(crowd), rail, picks, overhang)
+}
+
+// Tries the first few picks, for every few, with and without the overhang.
+fn check_selections(labels: [Label], rail: Rail, picks: [u8], overhang: Overhang) {
+  question = Question { labels, rail, held: none }
+  all = if labels.is_empty() {
+    List<Size>()
+  } else {
+    picks.map(pick => Size(Int(pick) % labels.size))
+  }
+
+  for count in 0..=all.size {
+    for allowed in [Overhang {}, overhang] {
+      Selecting { question, selected: all[..count], overhang: allowed }.check()
+    }
+  }
+}
+
+data Selecting { question: Question, selected: List<Size>, overhang: Overhang }
+
+fn Selecting.check(self) {
+  (labels, rail) = (@question.labels, @question.rail)
+  layout = labelrail.spread_selected(labels, rail, @selected, @overhang)
+  shown = layout.placed.map(placement => placement.index)
+  expect shown == @shown()
+  expect layout.dropped == @all_indexes().filter(index => not shown.has(index))
+  expect layout.placed.map(placement => placement.start) == @starts(shown)
+  for placement in layout.placed {
+    expect placement.end == placement.start + labels[placement.index].size
+    expect placement.connector.from == labels[placement.index].target
+    expect placement.connector.to == placement.start + @question.anchor_offset(placement.index)
+  }
+
+  plain = labelrail.spread(labels, rail)
+  if @selected.all(index => not plain.dropped.has(index)) {
+    expect shown == plain.placed.map(placement => placement.index)
+  }
+
+  if @selected.is_empty() { expect layout == plain }
+
+  // A selected label that's dropped has no further effect.
+  expect layout == labelrail.spread_selected(
+    labels,
+    rail,
+    @selected.filter(index => shown.has(index)),
+    @overhang,
+  )
+}
+
+fn Selecting.all_indexes(self) -> List<Size> {
+  List.filled_by(@question.labels.size, index => Size(index))
+}
+
+fn Selecting.shown(self) -> List<Size> {
+  var shown = List<Size>()
+  for index in @selected + @all_indexes().sorted_by(index => -@question.labels[index].importance) {
+    if not shown.has(index) and @question.can_fit(shown + [index]) { shown.push(index) }
+  }
+
+  @question.in_rail_order(shown)
+}
+
+fn Selecting.starts(self, shown: [Size]) -> List<Int> {
+  var fixed = Map<Size, Int>()
+  for index in @selected {
+    if not shown.has(index) or fixed.has(index) { continue }
+    (earliest, latest) = @free_range(shown, fixed, index)
+    expect earliest <= latest
+    fixed[index] = @question.wanted_start(index).clamp(earliest, latest)
+  }
+
+  var starts = List<Int>(), from = 0
+  for at, index in shown {
+    start = fixed.get(index) else continue
+    run = shown[starts.size..at]
+    starts.append(@run_starts(run, from, start - @question.rail.gap, start - @room(run)))
+    starts.push(start)
+    from = start + @room([index])
+  }
+
+  starts + @run_starts(shown[starts.size..], from, @question.rail.length, from)
+}
+
+// The starts that a label could have, found by putting all the others as early or as late as they
+// can go.
+fn Selecting.free_range(self, shown: [Size], fixed: Map<Size, Int>, free: Size) -> (Int, Int) {
+  rail = @question.rail
+  var earliest = -@overhang.before
+  for index in shown {
+    if @selected.has(index) { earliest = max(earliest, 0) }
+    if index == free { break }
+    earliest = (fixed.get(index) else earliest) + @room([index])
+  }
+
+  var latest = rail.length + @overhang.after + rail.gap
+  for index in reverse shown {
+    if @selected.has(index) { latest = min(latest, rail.length + rail.gap) }
+    latest = fixed.get(index) else (latest - @room([index]))
+    if index == free { break }
+  }
+
+  (earliest, latest)
+}
+
+// The best starts for unselected labels in from..to. If they don't fit, they're packed from
+// `packed`.
+fn Selecting.run_starts(self, run: [Size], from: Int, to: Int, packed: Int) -> List<Int> {
+  if @room(run) - @question.rail.gap > to - from {
+    return List.filled_by(run.size, at => packed + @room(run[..at]))
+  }
+
+  @question.best_whole_starts(run, from, to) else panic("labels that fit have a layout")
+}
+
+fn Selecting.room(self, run: [Size]) -> Int {
+  run.sum(index => @question.labels[index].size + @question.rail.gap)
 }
