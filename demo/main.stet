@@ -1,5 +1,5 @@
-// Prints an SVG line chart with a name at the end of each line. Give it one of the names to hold
-// that label in place, as a chart would while the pointer is over its line.
+// Prints an SVG line chart with a name at the end of each line. Give it any of the names, first
+// choice first, to select those labels, as a reader would to compare their lines.
 
 import labelrail { Importance, Label, Layout, Placement, Rail }
 import markup
@@ -26,18 +26,14 @@ const names_x = plot_width + 36
 
 fn y_of(sales: Int) -> Int { height - sales * height / 100 }
 
-fn lay_out_names(selected: Size?) -> Layout {
+fn lay_out_names(selected: [Size]) -> Layout {
   rail = Rail { length: height, gap: 2 }
   labels = chart.map(series => {
     latest = series.sales.last() else panic("every series has sales")
     Label { target: y_of(latest), size: line_height, importance: series.importance }
   })
 
-  held = selected else return labelrail.spread(labels, rail)
-  labelrail.spread_around(labels, rail, held) catch problem {
-    Log.line("{problem}")
-    labelrail.spread(labels, rail)
-  }
+  labelrail.spread_selected(labels, rail, selected)
 }
 
 fn draw_line(series: Series) -> Html {
@@ -56,9 +52,9 @@ fn draw_name(placement: Placement, is_selected: Bool) -> Html {
     """
 }
 
-fn draw_chart(selected: Size?) -> Html {
+fn draw_chart(selected: [Size]) -> Html {
   lines = chart.map(series => draw_line(series))
-  names = lay_out_names(selected).placed.map(each => draw_name(each, selected == each.index))
+  names = lay_out_names(selected).placed.map(each => draw_name(each, selected.has(each.index)))
   """
     <svg xmlns="http://www.w3.org/2000/svg" viewBox="-12 -12 572 {height + 24}" font-family="sans-serif" font-size="14">
     {lines}
@@ -68,13 +64,14 @@ fn draw_chart(selected: Size?) -> Html {
 }
 
 fn main() -> u8 {
-  var selected: Size? = none
-  if Env.args().first() is some(name) {
-    selected = chart.find_where(series => name == series.name)
-    if selected is none {
+  var selected = List<Size>()
+  for name in Env.args() {
+    index = chart.find_where(series => name == series.name) else {
       Log.line("choose one of these names: {chart.map(series => series.name).join(", ")}")
       return 2
     }
+
+    selected.push(index)
   }
 
   Console.print(draw_chart(selected).text())
