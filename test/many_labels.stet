@@ -1,6 +1,6 @@
 // Lays out a million labels at the largest sizes and weights, in the orders that cost the most.
 
-import labelrail { Label, Layout, Rail }
+import labelrail { Label, Layout, Overhang, Rail }
 import random
 
 const count = 1_000_000
@@ -49,6 +49,27 @@ fn main() {
   check("passing", passed, 0)
   if passed.placed[1000].index != count - 1 { panic("passing: the held label is out of place") }
 
+  // Every label is selected, and the first choice sets the place of the whole block.
+  forward = List.filled_by(count, index => Size(index))
+  check_block(
+    "all selected",
+    labelrail.spread_selected(alike, rail, forward),
+    rail.length + 1 - count * 500_001,
+    500_001,
+  )
+  backward = labelrail.spread_selected(alike, rail, forward.reversed())
+  check_block("all selected backward", backward, 699_999_750_000 - (count - 1) * 500_001, 500_001)
+
+  // All but the first choice slide off the end of the rail, as far as it takes.
+  overhang = Overhang { after: rail.length }
+  slid = labelrail.spread_selected(alike, rail, List.filled(count, Size(0)), overhang)
+  if slid.placed.size != count { panic("overhang: some were dropped") }
+  for at, placement in slid.placed {
+    if placement.start != 699_999_750_000 + at * 500_001 {
+      panic("overhang: label {at} is out of place")
+    }
+  }
+
   var rng = random.new(1)
   var scattered = List.filled_by(count, _ => Label {
     target: rng.below(rail.length),
@@ -60,4 +81,12 @@ fn main() {
 
   scattered[0] = Label { target: 500_000_999_999, size: 1_999_999 }
   check("held", labelrail.spread_around(scattered, rail, 0), count / 2)
+
+  var shuffled = copy forward
+  rng.shuffle(edit shuffled)
+  check("selected at random", labelrail.spread_selected(scattered, rail, shuffled), count / 2)
+
+  // These all fit, so there are many short runs between the selected ones.
+  smaller = scattered.map(label => Label { ..label, size: 500_000 })
+  check("half selected", labelrail.spread_selected(smaller, rail, shuffled[..count / 2]), 0)
 }
