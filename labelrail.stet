@@ -10,7 +10,7 @@ must not panic
 must terminate
 
 part layout/dropping, layout/fitting_proof, layout/holding_proof, layout/lemmas
-part layout/movement_proof, layout/rules, layout/selecting, layout/settling
+part layout/movement_proof, layout/rules, layout/selecting, layout/selecting_proof, layout/settling
 
 import ./layout/pinning
 import ./layout/pooling
@@ -67,7 +67,7 @@ pub fn spread(labels: [Label], rail: Rail) -> Layout {
   claim accounts_for_all(labels, result)
   claim result.dropped.is_sorted()
   claim every index in result.dropped {
-    is_crowded_out(labels, rail, result.placed, index, rail.length)
+    is_crowded_out(labels, rail, [], result.placed, index, rail.length)
   }
 
   claim result.dropped.is_empty() == all_fit(labels, rail)
@@ -82,13 +82,13 @@ pub fn spread(labels: [Label], rail: Rail) -> Layout {
   placed = arrange(labels, choice.kept, rail, whole)
 
   prove every index in chosen.dropped {
-    placed.sum(each => room_ahead(labels, rail, each.index, index))
-      == chosen.kept.sum(each => room_ahead(labels, rail, each, index))
+    placed.sum(each => room_ahead(labels, rail, [], each.index, index))
+      == chosen.kept.sum(each => room_ahead(labels, rail, [], each, index))
   } by {
-    same_room_ahead(labels, rail, chosen.kept, placed, index)
+    same_room_ahead(labels, rail, [], chosen.kept, placed, index)
   }
 
-  proof spaced_labels_never_collide(labels, rail, placed)
+  proof spaced_labels_never_collide(labels, rail, placed, 0, rail.length)
   proof unbeaten_is_best(labels, rail, placed, none)
   Layout { placed, dropped: choice.dropped.sorted() }
 }
@@ -168,7 +168,7 @@ pub fn spread_around(labels: [Label], rail: Rail, held: Size) -> Layout fails He
     both_sides_are_unbeaten(labels, rail, before, pivot, after, rival)
   }
 
-  proof spaced_labels_never_collide(labels, rail, placed)
+  proof spaced_labels_never_collide(labels, rail, placed, 0, rail.length)
   proof unbeaten_is_best(labels, rail, placed, held)
 
   Layout { placed, dropped: choice.dropped.sorted() }
@@ -186,9 +186,46 @@ pub fn spread_selected(
   overhang: Overhang = Overhang {},
 ) -> Layout {
   require every index in selected { index < labels.size }
+  claim never panics
+  claim terminates
+  claim are_spaced(labels, rail, result.placed, -overhang.before, rail.length + overhang.after)
+  claim selected_are_on_rail(rail, result.placed, selected)
+  claim keep_list_order(labels, result.placed, none)
+  claim nothing_collides(result.placed)
+  claim accounts_for_all(labels, result)
+  claim result.dropped.is_sorted()
+  claim every index in result.dropped {
+    is_crowded_out(labels, rail, selected, result.placed, index, rail.length)
+  }
+
+  claim result.placed.sum(each => room_for(labels, rail, each.index)) <= rail.length + rail.gap
+  claim result.dropped.is_empty() == all_fit(labels, rail)
+
+  proof room_adds_up(labels, rail, labels.size)
 
   choice = choose(labels, rail, selected, rail.length + rail.gap)
+  spec chosen = choice
   placed = arrange_selected(labels, choice.kept, rail, selected, overhang)
+
+  prove every index in chosen.dropped {
+    placed.sum(each => room_ahead(labels, rail, selected, each.index, index))
+      == chosen.kept.sum(each => room_ahead(labels, rail, selected, each, index))
+  } by {
+    same_room_ahead(labels, rail, selected, chosen.kept, placed, index)
+  }
+
+  proof permutation_sum(
+    placed.map(each => each.index),
+    chosen.kept,
+    index => room_for(labels, rail, index),
+  )
+  proof spaced_labels_never_collide(
+    labels,
+    rail,
+    placed,
+    -overhang.before,
+    rail.length + overhang.after,
+  )
   Layout { placed, dropped: choice.dropped.sorted() }
 }
 
@@ -263,6 +300,14 @@ fn arrange(
 }
 
 fn in_rail_order(labels: [Label], take indexes: List<Size>) -> List<Size> {
+  proved require every index in indexes { index < labels.size }
+  proved require every index: Size { indexes.count_of(index) <= 1 }
+  claim is_permutation(result, indexes)
+  claim every index in result { index < labels.size }
+  claim every b in 0..result.size {
+    every a in 0..b { comes_before(labels, result[a], result[b]) }
+  }
+
   var order = indexes
   order.sort_with((a, b) => precedes(labels, a, b))
   order

@@ -7,7 +7,7 @@ type Choice { kept: List<Size>, dropped: List<Size> }
 // Gives out the room to the selected labels in turn, and then from the most important label down.
 // One that doesn't fit is dropped, but that's no reason to drop the smaller ones after it.
 fn choose(labels: [Label], rail: Rail, selected: [Size], room: Int) -> Choice {
-  proved require room >= 0
+  proved require room >= 0, every index in selected { index < labels.size }
   claim every index: Size {
     result.kept.count_of(index) + result.dropped.count_of(index)
       == if index < labels.size { 1 } else { 0 }
@@ -17,7 +17,8 @@ fn choose(labels: [Label], rail: Rail, selected: [Size], room: Int) -> Choice {
   claim result.dropped.is_empty()
     == (range_list(0, labels.size).sum(index => room_for(labels, rail, index)) <= room)
   claim every index in result.dropped {
-    result.kept.sum(each => room_ahead(labels, rail, each, index)) + room_for(labels, rail, index)
+    result.kept.sum(each => room_ahead(labels, rail, selected, each, index))
+        + room_for(labels, rail, index)
       > room
   }
 
@@ -41,7 +42,7 @@ fn choose(labels: [Label], rail: Rail, selected: [Size], room: Int) -> Choice {
     }
 
     invariant every each in kept {
-      every later in done..ranked.size { matters_more(labels, each, ranked[later]) }
+      every later in done..ranked.size { has_priority(labels, selected, each, ranked[later]) }
     }
 
     footprint = rail.footprint(labels[index])
@@ -148,6 +149,16 @@ fn slot_of(labels: [Label], index: Size, held: Size) -> Int {
 
 // The indexes of all the labels: the selected ones in turn, and then the rest by rank.
 fn by_turn(labels: [Label], selected: [Size]) -> List<Size> {
+  proved require every index in selected { index < labels.size }
+  claim every index: Size {
+    result.count_of(index) == if index < labels.size { 1 } else { 0 }
+  }
+
+  claim is_permutation(as_ints(result), range_list(0, labels.size))
+  claim every b in 0..result.size {
+    every a in 0..b { has_priority(labels, selected, result[a], result[b]) }
+  }
+
   if selected.is_empty() { return by_rank(labels) }
 
   turns = Turns(labels, selected).by_index
@@ -155,6 +166,7 @@ fn by_turn(labels: [Label], selected: [Size]) -> List<Size> {
   ranked.sort_with(
     (a, b) => turns[a] < turns[b] or (turns[a] == turns[b] and outranks(labels, a, b))
   )
+  proof has_no_repeats(ranked)
   ranked
 }
 

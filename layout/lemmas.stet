@@ -5,23 +5,30 @@ part of labelrail
 proof fn same_room_ahead(
   labels: [Label],
   rail: Rail,
+  selected: [Size],
   kept: [Size],
   placed: [Placement],
   dropped: Int,
 ) {
   require is_permutation(placed.map(each => each.index), kept)
-  claim placed.sum(each => room_ahead(labels, rail, each.index, dropped))
-    == kept.sum(each => room_ahead(labels, rail, each, dropped))
+  claim placed.sum(each => room_ahead(labels, rail, selected, each.index, dropped))
+    == kept.sum(each => room_ahead(labels, rail, selected, each, dropped))
 
   permutation_sum(
     placed.map(each => each.index),
     kept,
-    each => room_ahead(labels, rail, each, dropped),
+    each => room_ahead(labels, rail, selected, each, dropped),
   )
 }
 
-proof fn spaced_labels_never_collide(labels: [Label], rail: Rail, placed: [Placement]) {
-  require are_spaced(labels, rail, placed, 0, rail.length)
+proof fn spaced_labels_never_collide(
+  labels: [Label],
+  rail: Rail,
+  placed: [Placement],
+  from: Int,
+  to: Int,
+) {
+  require are_spaced(labels, rail, placed, from, to)
   claim nothing_collides(placed)
 }
 

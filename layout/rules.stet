@@ -171,22 +171,45 @@ spec fn matters_more(labels: [Label], a: Int, b: Int) -> Bool {
     or (importance_of(labels, a) == importance_of(labels, b) and a < b)
 }
 
-// The room that the label at `index` takes ahead of the one that was dropped.
-spec fn room_ahead(labels: [Label], rail: Rail, index: Int, dropped: Int) -> Int {
-  claim result >= 0
+// Where the selection first names a label. Those that it doesn't name all come last.
+spec fn turn_of(selected: [Size], index: Int) -> Int {
+  opaque
 
-  if matters_more(labels, index, dropped) { room_for(labels, rail, index) } else { 0 }
+  claim 0 <= result <= selected.size
+  claim result == selected.size or selected[result] == index
+  claim every earlier in 0..result { selected[earlier] != index }
+
+  selected.find_where(each => each == index) else selected.size
 }
 
-// The dropped label wouldn't fit in `length`, even if only those that matter more were placed.
+spec fn is_selected(selected: [Size], index: Int) -> Bool {
+  turn_of(selected, index) < selected.size
+}
+
+// The order in which room is given out.
+spec fn has_priority(labels: [Label], selected: [Size], a: Int, b: Int) -> Bool {
+  turn_of(selected, a) < turn_of(selected, b)
+    or (turn_of(selected, a) == turn_of(selected, b) and matters_more(labels, a, b))
+}
+
+// The room that the label at `index` takes ahead of the one that was dropped.
+spec fn room_ahead(labels: [Label], rail: Rail, selected: [Size], index: Int, dropped: Int) -> Int {
+  claim result >= 0
+
+  if has_priority(labels, selected, index, dropped) { room_for(labels, rail, index) } else { 0 }
+}
+
+// The dropped label wouldn't fit in `length`, even if only those with priority were placed.
 spec fn is_crowded_out(
   labels: [Label],
   rail: Rail,
+  selected: [Size],
   placed: [Placement],
   dropped: Int,
   length: Int,
 ) -> Bool {
-  placed.sum(each => room_ahead(labels, rail, each.index, dropped)) + size_of(labels, dropped)
+  placed.sum(each => room_ahead(labels, rail, selected, each.index, dropped))
+      + size_of(labels, dropped)
     > length
 }
 
@@ -273,5 +296,11 @@ spec fn is_rounded_best(labels: [Label], rail: Rail, placed: [Placement], held: 
       placed.sum(each => cost(labels, rail, each.index, rival.start_near(each), rival.parts))
         <= placed.sum(each => cost(labels, rail, each.index, rival.start(each), rival.parts))
     }
+  }
+}
+
+spec fn selected_are_on_rail(rail: Rail, placed: [Placement], selected: [Size]) -> Bool {
+  every each in placed {
+    if is_selected(selected, each.index) { 0 <= each.start and each.end <= rail.length }
   }
 }

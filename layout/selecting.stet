@@ -6,12 +6,33 @@ part of labelrail
 type Turns { by_index: List<Size>, last: Size }
 
 fn Turns.new(labels: [Label], selected: [Size]) -> Turns {
+  proved require every index in selected { index < labels.size }
+  claim result.are_of(labels, selected)
+
   var by_index = List.filled(labels.size, Size(selected.size))
-  for turn, index in reverse selected { by_index[index] = turn }
+  for turn, index in reverse selected {
+    invariant by_index.size == labels.size
+    invariant every each in 0..labels.size {
+      turn_of(selected, each) < turn or by_index[each] == turn_of(selected, each)
+    }
+
+    by_index[index] = turn
+  }
+
   Turns { by_index, last: selected.size }
 }
 
-fn Turns.is_selected(self, index: Size) -> Bool { @by_index[index] < @last }
+spec fn Turns.are_of(self, labels: [Label], selected: [Size]) -> Bool {
+  @last == selected.size
+    and @by_index.size == labels.size
+    and every index in 0..labels.size { @by_index[index] == turn_of(selected, index) }
+}
+
+fn Turns.is_selected(self, index: Size) -> Bool {
+  proved require index < @by_index.size
+
+  @by_index[index] < @last
+}
 
 // Like `arrange`, on the whole rail and with a selection.
 fn arrange_selected(
@@ -21,17 +42,35 @@ fn arrange_selected(
   selected: [Size],
   overhang: Overhang,
 ) -> List<Placement> {
+  proved require every index in indexes { index < labels.size }
+  proved require every index: Size { indexes.count_of(index) <= 1 }
+  proved require indexes.sum(index => room_for(labels, rail, index)) <= rail.length + rail.gap
+  proved require every index in selected { index < labels.size }
+  claim is_permutation(result.map(each => each.index), indexes)
+  claim are_spaced(labels, rail, result, -overhang.before, rail.length + overhang.after)
+  claim selected_are_on_rail(rail, result, selected)
+  claim keep_list_order(labels, result, none)
+
   order = in_rail_order(labels, indexes)
   turns = Turns(labels, selected)
   pinned = pin_selected(labels, order, rail, turns, overhang)
+  prove is_draft(labels, rail, selected, overhang, order, pinned)
   var placed = List<Placement>()
   for at, pin in pinned {
+    invariant is_done_before(labels, rail, selected, overhang, pinned, placed, at)
+
     if not turns.is_selected(pin.index) { continue }
-    placed.append(settle_between(labels, order[placed.size..at], rail, placed.last(), pin))
+    proof run_has_room(labels, rail, selected, overhang, order, pinned, placed, at)
+    run = settle_between(labels, order[placed.size..at], rail, placed.last(), pin)
+    proof run_and_pin_join(labels, rail, selected, overhang, order, pinned, placed, run, at)
+    placed.append(run)
     placed.push(pin)
   }
 
-  placed.append(settle_between(labels, order[placed.size..], rail, placed.last(), none))
+  proof run_has_room(labels, rail, selected, overhang, order, pinned, placed, order.size)
+  run = settle_between(labels, order[placed.size..], rail, placed.last(), none)
+  proof last_run_joins(labels, rail, selected, overhang, order, pinned, placed, run)
+  placed.append(run)
   placed
 }
 
@@ -44,6 +83,15 @@ fn pin_selected(
   turns: Turns,
   overhang: Overhang,
 ) -> List<Placement> {
+  proved require every index in order { index < labels.size }, turns.by_index.size == labels.size
+  proved require every at in 1..order.size { comes_before(labels, order[at - 1], order[at]) }
+  proved require order.sum(index => room_for(labels, rail, index)) <= rail.length + rail.gap
+  claim result.map(each => each.index) == order
+  claim are_spaced(labels, rail, result, -overhang.before, rail.length + overhang.after)
+  claim every each in result {
+    if turns.is_selected(each.index) { 0 <= each.start and each.end <= rail.length }
+  }
+
   packing = pack(labels, order, rail)
   wishes = List.filled_by(order.size, at => pinning.Wish {
     value: packing.wanted[at].value,
@@ -60,7 +108,21 @@ fn pin_selected(
     high = min(high, rail.length - labels[order[last]].size - packing.starts[last])
   }
 
-  place_shifted(labels, order, rail, packing.starts, pinning.fit(wishes, low, high))
+  prove every b in 0..order.size {
+    every a in 0..b {
+      packing.starts[a] + room_for(labels, rail, order[a]) <= packing.starts[b]
+    }
+  }
+
+  prove every at, index in order {
+    if turns.is_selected(index) {
+      0 <= packing.starts[at] + low
+        and packing.starts[at] + high + size_of(labels, index) <= rail.length
+    }
+  }
+
+  shifts = pinning.fit(wishes, low, high)
+  place_shifted(labels, order, rail, packing.starts, shifts)
 }
 
 // Settles a run of unselected labels between two selected ones, where none stands for the rail's
@@ -72,6 +134,15 @@ fn settle_between(
   previous: Placement?,
   next: Placement?,
 ) -> List<Placement> {
+  spec needed = run.sum(index => room_for(labels, rail, index))
+  proved require every index in run { index < labels.size }
+  proved require every at in 1..run.size { comes_before(labels, run[at - 1], run[at]) }
+  proved require needed <= rail.length + rail.gap
+  proved require if previous is some(pin) { 0 <= pin.end <= pooling.max_value - rail.gap - needed }
+  proved require if next is some(pin) { 0 <= pin.start <= rail.length }
+  claim result.map(each => each.index) == run
+  claim is_run_between(labels, rail, result, previous, next)
+
   room = run.sum(index => rail.footprint(labels[index]))
   limit = next?.start else (rail.length + rail.gap)
   from = if previous is some(pin) { pin.end + rail.gap } else { min(0, limit - room) }

@@ -40,32 +40,13 @@ type Packing { starts: List<Int>, wanted: List<pooling.Point>, size: Int }
 fn pack(labels: [Label], order: [Size], rail: Rail) -> Packing {
   proved require every index in order { index < labels.size }
   proved require order.sum(index => room_for(labels, rail, index)) <= rail.length + rail.gap
+  claim result.size == order.sum(index => room_for(labels, rail, index))
+  claim is_packing_of(labels, rail, order, result.starts, result.wanted, result.size)
 
   var wanted = List<pooling.Point>(), packed_starts = List<Int>(), packed_size = 0
   for done, index in order {
-    invariant wanted.size == done and packed_starts.size == done
     invariant packed_size == order[..done].sum(each => room_for(labels, rail, each))
-    invariant every at in 0..done {
-      0 <= packed_starts[at]
-        and packed_starts[at] + room_for(labels, rail, order[at]) <= packed_size
-    }
-
-    invariant done == 0 or packed_starts[0] == 0
-    invariant every at in 0..done {
-      wanted[at].weight == labels[order[at]].importance
-        and wanted[at].value == rail.ideal_start(labels[order[at]]) - packed_starts[at]
-    }
-
-    invariant every at in 1..done {
-      packed_starts[at] == packed_starts[at - 1] + room_for(labels, rail, order[at - 1])
-    }
-
-    invariant packed_size
-      == if done == 0 {
-        0
-      } else {
-        packed_starts[done - 1] + room_for(labels, rail, order[done - 1])
-      }
+    invariant is_packing_of(labels, rail, order[..done], packed_starts, wanted, packed_size)
 
     label = labels[index]
     wanted_shift = rail.ideal_start(label) - packed_size
@@ -77,6 +58,35 @@ fn pack(labels: [Label], order: [Size], rail: Rail) -> Packing {
   Packing { starts: packed_starts, wanted, size: packed_size }
 }
 
+spec fn is_packing_of(
+  labels: [Label],
+  rail: Rail,
+  order: [Size],
+  starts: [Int],
+  wanted: [pooling.Point],
+  size: Int,
+) -> Bool {
+  count = order.size
+  wanted.size == count
+    and starts.size == count
+    and (every at in 0..count {
+      0 <= starts[at] and starts[at] + room_for(labels, rail, order[at]) <= size
+    })
+    and (every at in 0..count {
+      wanted[at].weight == importance_of(labels, order[at])
+        and wanted[at].value + starts[at]
+          == target_of(labels, order[at]) - anchor_offset(labels, rail, order[at])
+    })
+    and (every at in 1..count {
+      starts[at] == starts[at - 1] + room_for(labels, rail, order[at - 1])
+    })
+    and if count == 0 {
+      size == 0
+    } else {
+      starts[0] == 0 and size == starts[count - 1] + room_for(labels, rail, order[count - 1])
+    }
+}
+
 fn place_shifted(
   labels: [Label],
   order: [Size],
@@ -84,6 +94,18 @@ fn place_shifted(
   packed_starts: [Int],
   shifts: [pooling.Value],
 ) -> List<Placement> {
+  proved require packed_starts.size == order.size, shifts.size == order.size
+  proved require every index in order { index < labels.size }
+  proved require every at in 0..order.size {
+    -pooling.max_value <= packed_starts[at] + shifts[at] <= pooling.max_value
+  }
+
+  claim result.size == order.size and every at, each in result {
+    each.index == order[at]
+      and each.start == packed_starts[at] + shifts[at]
+      and is_true_to_label(labels, rail, each)
+  }
+
   var placed = List<Placement>()
   for at, index in order {
     invariant placed.size == at

@@ -22,3 +22,17 @@ readme_block stet > src/main.stet
 readme_block text > expected.txt
 stet run src/main.stet > printed.txt
 diff expected.txt printed.txt
+
+# Selecting an index that isn't in the list is the caller's mistake, and panics.
+cat > src/main.stet <<'END'
+import charts/labelrail { Label, Rail }
+
+fn main() {
+  labels = [Label { target: 5, size: 2 }]
+  layout = labelrail.spread_selected(labels, Rail { length: 10 }, [0, Env.args().size])
+  Console.print("placed {layout.placed.size}")
+}
+END
+test "$(stet run src/main.stet)" = "placed 1"
+if stet run src/main.stet -- one > printed.txt 2>&1; then exit 1; fi
+grep 'Requires at src/main.stet' printed.txt

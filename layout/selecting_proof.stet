@@ -1,0 +1,155 @@
+// Why the runs between the selected labels join up into a layout that keeps the rules.
+
+part of labelrail
+
+// The labels have all been placed once, with the selected ones where they'll stay.
+spec fn is_draft(
+  labels: [Label],
+  rail: Rail,
+  selected: [Size],
+  overhang: Overhang,
+  order: [Size],
+  pinned: [Placement],
+) -> Bool {
+  pinned.size == order.size
+    and (every at, each in pinned { each.index == order[at] })
+    and order.sum(index => room_for(labels, rail, index)) <= rail.length + rail.gap
+    and are_spaced(labels, rail, pinned, -overhang.before, rail.length + overhang.after)
+    and selected_are_on_rail(rail, pinned, selected)
+}
+
+// `placed` has the first few labels of the draft, and has moved no selected one.
+spec fn follows_draft(selected: [Size], pinned: [Placement], placed: [Placement]) -> Bool {
+  placed.size <= pinned.size and every at, each in placed {
+    each.index == pinned[at].index and (each == pinned[at] or not is_selected(selected, each.index))
+  }
+}
+
+// `placed` has the labels up to the last selected one before `end`.
+spec fn is_done_before(
+  labels: [Label],
+  rail: Rail,
+  selected: [Size],
+  overhang: Overhang,
+  pinned: [Placement],
+  placed: [Placement],
+  end: Int,
+) -> Bool {
+  placed.size <= end <= pinned.size
+    and follows_draft(selected, pinned, placed)
+    and are_spaced(labels, rail, placed, -overhang.before, rail.length + overhang.after)
+    and (placed.size == 0 or is_selected(selected, placed[placed.size - 1].index))
+    and every at in placed.size..end { not is_selected(selected, pinned[at].index) }
+}
+
+spec fn room_of(labels: [Label], rail: Rail, run: [Placement]) -> Int {
+  claim result >= 0
+
+  run.sum(each => room_for(labels, rail, each.index))
+}
+
+// The run is settled in the stretch between its neighbors, which grows past an end if it must.
+spec fn is_run_between(
+  labels: [Label],
+  rail: Rail,
+  run: [Placement],
+  previous: Placement?,
+  next: Placement?,
+) -> Bool {
+  room = room_of(labels, rail, run)
+  limit = next?.start else (rail.length + rail.gap)
+  from = if previous is some(pin) { pin.end + rail.gap } else { min(0, limit - room) }
+  to = max(limit, from + room) - rail.gap
+  are_spaced(labels, rail, run, from, to) and is_settled(labels, rail, run, from, to)
+}
+
+// The next run fits between its neighbors, or the ends of the overhangs, since it did in the draft.
+proof fn run_has_room(
+  labels: [Label],
+  rail: Rail,
+  selected: [Size],
+  overhang: Overhang,
+  order: [Size],
+  pinned: [Placement],
+  placed: [Placement],
+  end: Int,
+) {
+  require is_draft(labels, rail, selected, overhang, order, pinned)
+  require is_done_before(labels, rail, selected, overhang, pinned, placed, end)
+
+  spec room = order[placed.size..end].sum(index => room_for(labels, rail, index))
+  spec from = if placed.size == 0 {
+    -overhang.before
+  } else {
+    placed[placed.size - 1].end + rail.gap
+  }
+
+  spec to = if end < pinned.size {
+    pinned[end].start
+  } else {
+    rail.length + overhang.after + rail.gap
+  }
+
+  claim room <= rail.length + rail.gap
+  claim from + room <= to
+
+  prove order[placed.size..end] == pinned[placed.size..end].map(each => each.index)
+  prove order == order[..placed.size] + order[placed.size..end] + order[end..]
+  if placed.size < end { run_needs_its_room(labels, rail, pinned, placed.size, end) }
+}
+
+proof fn run_and_pin_join(
+  labels: [Label],
+  rail: Rail,
+  selected: [Size],
+  overhang: Overhang,
+  order: [Size],
+  pinned: [Placement],
+  placed: [Placement],
+  run: [Placement],
+  at: Int,
+) {
+  require is_draft(labels, rail, selected, overhang, order, pinned)
+  require is_done_before(labels, rail, selected, overhang, pinned, placed, at)
+  require at < pinned.size, is_selected(selected, pinned[at].index)
+  require run.map(each => each.index) == order[placed.size..at]
+  require is_run_between(labels, rail, run, placed.last(), pinned[at])
+  claim is_done_before(
+    labels,
+    rail,
+    selected,
+    overhang,
+    pinned,
+    placed + run + [pinned[at]],
+    at + 1,
+  )
+
+  run_has_room(labels, rail, selected, overhang, order, pinned, placed, at)
+  prove room_of(labels, rail, run)
+    == order[placed.size..at].sum(index => room_for(labels, rail, index))
+  prove every k, each in run { each.index == pinned[placed.size + k].index }
+}
+
+proof fn last_run_joins(
+  labels: [Label],
+  rail: Rail,
+  selected: [Size],
+  overhang: Overhang,
+  order: [Size],
+  pinned: [Placement],
+  placed: [Placement],
+  run: [Placement],
+) {
+  require is_draft(labels, rail, selected, overhang, order, pinned)
+  require is_done_before(labels, rail, selected, overhang, pinned, placed, pinned.size)
+  require run.map(each => each.index) == order[placed.size..]
+  require is_run_between(labels, rail, run, placed.last(), none)
+  claim (placed + run).map(each => each.index) == order
+  claim follows_draft(selected, pinned, placed + run)
+  claim are_spaced(labels, rail, placed + run, -overhang.before, rail.length + overhang.after)
+
+  run_has_room(labels, rail, selected, overhang, order, pinned, placed, pinned.size)
+  prove room_of(labels, rail, run)
+    == order[placed.size..].sum(index => room_for(labels, rail, index))
+  prove every k, each in run { each.index == pinned[placed.size + k].index }
+}
