@@ -10,7 +10,12 @@ must not panic
 must terminate
 
 part layout/dropping, layout/fitting_proof, layout/holding_proof, layout/lemmas
-part layout/movement_proof, layout/rules, layout/selecting, layout/selecting_proof, layout/settling
+part layout/movement_proof
+part layout/rules
+part layout/nearness_proof
+part layout/selecting
+part layout/selecting_proof
+part layout/settling
 
 import ./layout/pinning
 import ./layout/pooling
@@ -190,6 +195,7 @@ pub fn spread_selected(
   claim terminates
   claim are_spaced(labels, rail, result.placed, -overhang.before, rail.length + overhang.after)
   claim selected_are_on_rail(rail, result.placed, selected)
+  claim selected_are_nearest(labels, rail, result.placed, selected, overhang)
   claim keep_list_order(labels, result.placed, none)
   claim nothing_collides(result.placed)
   claim accounts_for_all(labels, result)

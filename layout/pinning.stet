@@ -2,6 +2,8 @@
 // those with earlier turns allow. This pools like `pooling`, and takes linear time, but a block has
 // the value of its earliest wish in place of a mean.
 
+part pinning_proof
+
 import ./pooling { Value }
 
 pub data Wish { value: Value, turn: Size }
@@ -16,16 +18,41 @@ pub fn fit(wishes: [Wish], low: Value, high: Value) -> List<Value> {
   claim result.size == wishes.size
   claim every level in result { low <= level <= high }
   claim every at in 1..result.size { result[at - 1] <= result[at] }
+  claim every at, wish in wishes {
+    (wish.value <= result[at] or result[at] == high or is_stopped_above(wishes, result, at))
+      and (wish.value >= result[at] or result[at] == low or is_stopped_below(wishes, result, at))
+  }
 
   blocks = pool(wishes)
   var levels = List<Value>()
   for done, block in blocks {
     invariant levels.size == end_of(blocks, done)
+    invariant every b in 0..done { is_spread(blocks[b], levels, low, high) }
 
     levels.grow_to(block.to, block.level.clamp(low, high))
   }
 
+  prove every at, wish in wishes {
+    (wish.value <= levels[at] or levels[at] == high or is_stopped_above(wishes, levels, at))
+      and (wish.value >= levels[at] or levels[at] == low or is_stopped_below(wishes, levels, at))
+  } by {
+    only_turns_stop(wishes, blocks, levels, low, high, at, blocks.size)
+  }
+
   levels
+}
+
+// The wish is level with one further on whose turn is no later, so it can't rise without that one.
+pub spec fn is_stopped_above(wishes: [Wish], levels: [Value], at: Int) -> Bool {
+  0 <= at < wishes.size == levels.size and any other in at + 1..wishes.size {
+    wishes[other].turn <= wishes[at].turn and levels[other] == levels[at]
+  }
+}
+
+pub spec fn is_stopped_below(wishes: [Wish], levels: [Value], at: Int) -> Bool {
+  0 <= at < wishes.size == levels.size and any other in 0..at {
+    wishes[other].turn <= wishes[at].turn and levels[other] == levels[at]
+  }
 }
 
 fn pool(wishes: [Wish]) -> List<Block> {
@@ -36,11 +63,14 @@ fn pool(wishes: [Wish]) -> List<Block> {
     invariant are_pooled(wishes, blocks) and end_of(blocks, blocks.size) == at
 
     var block = Block { from: at, to: at + 1, turn: wish.turn, level: wish.value }
+    proof single_is_fair(wishes, block)
     while blocks.last() is some(previous) and previous.level > block.level {
       invariant are_pooled(wishes, blocks) and end_of(blocks, blocks.size) == block.from
-      invariant block.from < block.to == at + 1
+      invariant is_fair(wishes, block) and block.from < block.to == at + 1
 
+      spec next = block
       block = previous.merged_with(block)
+      proof merged_is_fair(wishes, previous, next, block)
       _ = blocks.pop()
     }
 
@@ -52,15 +82,4 @@ fn pool(wishes: [Wish]) -> List<Block> {
 
 fn Block.merged_with(self, next: Block) -> Block {
   if @turn <= next.turn { Block { ..self, to: next.to } } else { Block { ..next, from: @from } }
-}
-
-// Where the first `count` blocks end.
-spec fn end_of(blocks: [Block], count: Int) -> Int {
-  if 0 < count <= blocks.size { blocks[count - 1].to } else { 0 }
-}
-
-spec fn are_pooled(wishes: [Wish], blocks: [Block]) -> Bool {
-  (every block in blocks { block.from < block.to <= wishes.size })
-    and (every b in 0..blocks.size { blocks[b].from == end_of(blocks, b) })
-    and (every b in 1..blocks.size { blocks[b - 1].level <= blocks[b].level })
 }

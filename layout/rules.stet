@@ -304,3 +304,52 @@ spec fn selected_are_on_rail(rail: Rail, placed: [Placement], selected: [Size]) 
     if is_selected(selected, each.index) { 0 <= each.start and each.end <= rail.length }
   }
 }
+
+// It's in whole units, within the overhangs, and has the selected labels on the rail.
+spec fn Rival.is_allowed(
+  self,
+  rail: Rail,
+  placed: [Placement],
+  selected: [Size],
+  overhang: Overhang,
+) -> Bool {
+  @parts == 1
+    and @is_spaced(rail, placed, -overhang.before, rail.length + overhang.after)
+    and every each in placed {
+      if is_selected(selected, each.index) {
+        0 <= @start(each) and @start(each) + (each.end - each.start) <= rail.length
+      }
+    }
+}
+
+// It leaves the labels that were selected before `turn` where they are.
+spec fn Rival.keeps_choices(self, placed: [Placement], selected: [Size], turn: Int) -> Bool {
+  every each in placed {
+    turn_of(selected, each.index) >= turn or @start(each) == @parts * each.start
+  }
+}
+
+// It has this label where we do, or else further from its target.
+spec fn Rival.is_no_nearer(self, labels: [Label], rail: Rail, each: Placement) -> Bool {
+  ideal = target_of(labels, each.index) - anchor_offset(labels, rail, each.index)
+  @start(each) == each.start or (@start(each) - ideal).abs() > (each.start - ideal).abs()
+}
+
+// A selected label could only be nearer its target by breaking a rule or moving an earlier choice.
+spec fn selected_are_nearest(
+  labels: [Label],
+  rail: Rail,
+  placed: [Placement],
+  selected: [Size],
+  overhang: Overhang,
+) -> Bool {
+  every rival: Rival {
+    every each in placed {
+      if is_selected(selected, each.index)
+          and rival.is_allowed(rail, placed, selected, overhang)
+          and rival.keeps_choices(placed, selected, turn_of(selected, each.index)) {
+        rival.is_no_nearer(labels, rail, each)
+      }
+    }
+  }
+}

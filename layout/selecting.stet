@@ -49,12 +49,14 @@ fn arrange_selected(
   claim is_permutation(result.map(each => each.index), indexes)
   claim are_spaced(labels, rail, result, -overhang.before, rail.length + overhang.after)
   claim selected_are_on_rail(rail, result, selected)
+  claim selected_are_nearest(labels, rail, result, selected, overhang)
   claim keep_list_order(labels, result, none)
 
   order = in_rail_order(labels, indexes)
   turns = Turns(labels, selected)
   pinned = pin_selected(labels, order, rail, turns, overhang)
   prove is_draft(labels, rail, selected, overhang, order, pinned)
+  proof stopped_are_nearest(labels, rail, selected, overhang, turns, pinned)
   var placed = List<Placement>()
   for at, pin in pinned {
     invariant is_done_before(labels, rail, selected, overhang, pinned, placed, at)
@@ -71,6 +73,7 @@ fn arrange_selected(
   run = settle_between(labels, order[placed.size..], rail, placed.last(), none)
   proof last_run_joins(labels, rail, selected, overhang, order, pinned, placed, run)
   placed.append(run)
+  proof selected_stay_nearest(labels, rail, selected, overhang, pinned, placed)
   placed
 }
 
@@ -90,6 +93,10 @@ fn pin_selected(
   claim are_spaced(labels, rail, result, -overhang.before, rail.length + overhang.after)
   claim every each in result {
     if turns.is_selected(each.index) { 0 <= each.start and each.end <= rail.length }
+  }
+
+  claim every at, each in result {
+    if turns.is_selected(each.index) { is_stopped(labels, rail, turns, overhang, result, at) }
   }
 
   packing = pack(labels, order, rail)
@@ -122,7 +129,31 @@ fn pin_selected(
   }
 
   shifts = pinning.fit(wishes, low, high)
-  place_shifted(labels, order, rail, packing.starts, shifts)
+  pinned = place_shifted(labels, order, rail, packing.starts, shifts)
+
+  // These are the labels that set the two limits.
+  spec lowest = if low == -overhang.before {
+    0
+  } else {
+    order.find_where(index => turns.is_selected(index)) else 0
+  }
+
+  spec highest = if high == rail.length + rail.gap + overhang.after - packing.size {
+    order.size - 1
+  } else {
+    order.find_last_where(index => turns.is_selected(index)) else 0
+  }
+
+  prove every at, each in pinned {
+    if turns.is_selected(each.index) { is_stopped(labels, rail, turns, overhang, pinned, at) }
+  } by {
+    shift_is_stopped(
+      labels, rail, turns, overhang, pinned, packing.starts, wishes, shifts, low, high, lowest, at,
+      highest,
+    )
+  }
+
+  pinned
 }
 
 // Settles a run of unselected labels between two selected ones, where none stands for the rail's

@@ -1,0 +1,244 @@
+// Why each selected label is as near its target as it can be. If it's short of its target, it's
+// packed against a label that can't move that way: an earlier choice, or one that's at its limit.
+
+part of labelrail
+
+spec fn Turns.of(self, each: Placement) -> Int { @by_index.get(each.index) else @last }
+
+// The labels in first..=last are exactly the gap apart.
+spec fn are_tight(rail: Rail, placed: [Placement], first: Int, last: Int) -> Bool {
+  0 <= first <= last < placed.size
+    and every at in first + 1..=last { placed[at - 1].end + rail.gap == placed[at].start }
+}
+
+spec fn is_at_start(turns: Turns, overhang: Overhang, each: Placement) -> Bool {
+  each.start == -overhang.before or (each.start == 0 and turns.of(each) < turns.last)
+}
+
+spec fn is_at_end(rail: Rail, turns: Turns, overhang: Overhang, each: Placement) -> Bool {
+  each.end == rail.length + overhang.after
+    or (each.end == rail.length and turns.of(each) < turns.last)
+}
+
+spec fn is_stopped(
+  labels: [Label],
+  rail: Rail,
+  turns: Turns,
+  overhang: Overhang,
+  placed: [Placement],
+  at: Int,
+) -> Bool {
+  each = placed.get(at) else return false
+  movement = movement_of(labels, rail, each)
+  (movement >= 0 or any other in at..placed.size {
+    are_tight(rail, placed, at, other)
+      and (is_at_end(rail, turns, overhang, placed[other])
+        or (other != at and turns.of(placed[other]) <= turns.of(each)))
+  })
+    and (movement <= 0 or any other in 0..=at {
+      are_tight(rail, placed, other, at)
+        and (is_at_start(turns, overhang, placed[other])
+          or (other != at and turns.of(placed[other]) <= turns.of(each)))
+    })
+}
+
+spec fn are_shifted(
+  rail: Rail,
+  placed: [Placement],
+  starts: [Int],
+  shifts: [pooling.Value],
+) -> Bool {
+  starts.size == placed.size
+    and shifts.size == placed.size
+    and (every at, each in placed { each.start == starts[at] + shifts[at] })
+    and every at in 1..placed.size {
+      shifts[at - 1] <= shifts[at]
+        and starts[at] == starts[at - 1] + placed[at - 1].end - placed[at - 1].start + rail.gap
+    }
+}
+
+proof fn same_shift_is_tight(
+  rail: Rail,
+  placed: [Placement],
+  starts: [Int],
+  shifts: [pooling.Value],
+  first: Int,
+  last: Int,
+) {
+  require are_shifted(rail, placed, starts, shifts), 0 <= first <= last < placed.size
+  decreases last
+  claim shifts[first] <= shifts[last]
+  claim shifts[first] < shifts[last] or are_tight(rail, placed, first, last)
+
+  if first < last {
+    same_shift_is_tight(rail, placed, starts, shifts, first, last - 1)
+  }
+}
+
+proof fn shift_is_stopped(
+  labels: [Label],
+  rail: Rail,
+  turns: Turns,
+  overhang: Overhang,
+  placed: [Placement],
+  starts: [Int],
+  wishes: [pinning.Wish],
+  shifts: [pooling.Value],
+  low: Int,
+  high: Int,
+  first: Int,
+  at: Int,
+  last: Int,
+) {
+  require are_shifted(rail, placed, starts, shifts),
+    wishes.size == placed.size,
+    0 <= first <= at <= last < placed.size
+  require every shift in shifts { low <= shift <= high }
+  require every other, each in placed { wishes[other].turn == turns.of(each) }
+  require shifts[at] - wishes[at].value == movement_of(labels, rail, placed[at])
+  require wishes[at].value <= shifts[at]
+    or shifts[at] == high
+    or pinning.is_stopped_above(wishes, shifts, at)
+  require wishes[at].value >= shifts[at]
+    or shifts[at] == low
+    or pinning.is_stopped_below(wishes, shifts, at)
+  require shifts[first] != low or is_at_start(turns, overhang, placed[first])
+  require shifts[last] != high or is_at_end(rail, turns, overhang, placed[last])
+  claim is_stopped(labels, rail, turns, overhang, placed, at)
+
+  same_shift_is_tight(rail, placed, starts, shifts, first, at)
+  same_shift_is_tight(rail, placed, starts, shifts, at, last)
+  prove every other in at..placed.size {
+    if shifts[other] == shifts[at] { are_tight(rail, placed, at, other) }
+  } by {
+    same_shift_is_tight(rail, placed, starts, shifts, at, other)
+  }
+
+  // It's the same looking back.
+  prove every other in 0..at {
+    if shifts[other] == shifts[at] { are_tight(rail, placed, other, at) }
+  } by {
+    same_shift_is_tight(rail, placed, starts, shifts, other, at)
+  }
+}
+
+// A rival can't have tightly packed labels any closer together than we do.
+proof fn tight_labels_push(
+  rail: Rail,
+  placed: [Placement],
+  rival: Rival,
+  from: Int,
+  to: Int,
+  first: Int,
+  last: Int,
+) {
+  require rival.parts == 1,
+    rival.is_spaced(rail, placed, from, to),
+    are_tight(rail, placed, first, last)
+  decreases last
+  claim rival.start(placed[first]) - placed[first].start
+    <= rival.start(placed[last]) - placed[last].start
+
+  if first < last {
+    tight_labels_push(rail, placed, rival, from, to, first, last - 1)
+  }
+}
+
+proof fn stopped_is_nearest(
+  labels: [Label],
+  rail: Rail,
+  selected: [Size],
+  overhang: Overhang,
+  turns: Turns,
+  placed: [Placement],
+  rival: Rival,
+  at: Int,
+) {
+  require 0 <= at < placed.size, is_selected(selected, placed[at].index)
+  require turns.last == selected.size,
+    every each in placed { turns.of(each) == turn_of(selected, each.index) }
+  require every other, each in placed { other == at or each.index != placed[at].index }
+  require is_stopped(labels, rail, turns, overhang, placed, at)
+  require rival.is_allowed(rail, placed, selected, overhang)
+  require rival.keeps_choices(placed, selected, turn_of(selected, placed[at].index))
+  claim rival.is_no_nearer(labels, rail, placed[at])
+
+  (from, to) = (-overhang.before, rail.length + overhang.after)
+  lead = rival.start(placed[at]) - placed[at].start
+  prove every other in at..placed.size {
+    if are_tight(rail, placed, at, other) {
+      lead <= rival.start(placed[other]) - placed[other].start
+    }
+  } by {
+    tight_labels_push(rail, placed, rival, from, to, at, other)
+  }
+
+  // It's the same looking back.
+  prove every other in 0..=at {
+    if are_tight(rail, placed, other, at) {
+      lead >= rival.start(placed[other]) - placed[other].start
+    }
+  } by {
+    tight_labels_push(rail, placed, rival, from, to, other, at)
+  }
+
+  prove movement_of(labels, rail, placed[at]) >= 0 or lead <= 0
+  prove movement_of(labels, rail, placed[at]) <= 0 or lead >= 0
+}
+
+proof fn stopped_are_nearest(
+  labels: [Label],
+  rail: Rail,
+  selected: [Size],
+  overhang: Overhang,
+  turns: Turns,
+  placed: [Placement],
+) {
+  require turns.are_of(labels, selected), keep_list_order(labels, placed, none)
+  require every at, each in placed {
+    each.index < labels.size
+      and (not is_selected(selected, each.index)
+        or is_stopped(labels, rail, turns, overhang, placed, at))
+  }
+
+  claim selected_are_nearest(labels, rail, placed, selected, overhang)
+
+  prove every rival: Rival {
+    every at, each in placed {
+      if is_selected(selected, each.index)
+          and rival.is_allowed(rail, placed, selected, overhang)
+          and rival.keeps_choices(placed, selected, turn_of(selected, each.index)) {
+        rival.is_no_nearer(labels, rail, each)
+      }
+    }
+  } by {
+    stopped_is_nearest(labels, rail, selected, overhang, turns, placed, rival, at)
+  }
+}
+
+// Settling the rest changes nothing that a rival is judged by.
+proof fn selected_stay_nearest(
+  labels: [Label],
+  rail: Rail,
+  selected: [Size],
+  overhang: Overhang,
+  pinned: [Placement],
+  placed: [Placement],
+) {
+  require placed.size == pinned.size, follows_draft(selected, pinned, placed)
+  require keep_their_gaps(labels, rail, pinned), keep_their_gaps(labels, rail, placed)
+  require selected_are_nearest(labels, rail, pinned, selected, overhang)
+  claim selected_are_nearest(labels, rail, placed, selected, overhang)
+
+  prove every rival: Rival {
+    if rival.is_allowed(rail, placed, selected, overhang) {
+      rival.is_allowed(rail, pinned, selected, overhang)
+    }
+  }
+
+  prove every rival: Rival {
+    every turn in 0..selected.size {
+      if rival.keeps_choices(placed, selected, turn) { rival.keeps_choices(pinned, selected, turn) }
+    }
+  }
+}
