@@ -10,12 +10,8 @@ must not panic
 must terminate
 
 part layout/dropping, layout/fitting_proof, layout/holding_proof, layout/lemmas
-part layout/movement_proof
-part layout/rules
-part layout/nearness_proof
-part layout/selecting
-part layout/selecting_proof
-part layout/settling
+part layout/movement_proof, layout/nearness_proof, layout/rest_proof, layout/rules
+part layout/selecting, layout/selecting_proof, layout/settling
 
 import ./layout/pinning
 import ./layout/pooling
@@ -196,6 +192,9 @@ pub fn spread_selected(
   claim are_spaced(labels, rail, result.placed, -overhang.before, rail.length + overhang.after)
   claim selected_are_on_rail(rail, result.placed, selected)
   claim selected_are_nearest(labels, rail, result.placed, selected, overhang)
+  claim overhangs_are_packed(rail, result.placed, selected)
+  claim overhang_only_if_forced(rail, result.placed, selected, overhang)
+  claim rest_move_least(labels, rail, result.placed, selected)
   claim keep_list_order(labels, result.placed, none)
   claim nothing_collides(result.placed)
   claim accounts_for_all(labels, result)
@@ -232,6 +231,8 @@ pub fn spread_selected(
     -overhang.before,
     rail.length + overhang.after,
   )
+  proof packed_overhang_is_forced(rail, placed, selected, overhang)
+  proof unbeaten_rest_move_least(labels, rail, placed, selected)
   Layout { placed, dropped: choice.dropped.sorted() }
 }
 

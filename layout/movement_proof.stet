@@ -234,15 +234,22 @@ proof fn whole_loss(labels: [Label], rail: Rail, placed: [Placement], rival: Riv
   if placed.size > 0 { whole_loss(labels, rail, placed[..placed.size - 1], rival) }
 }
 
-proof fn rival_keeps_order(rail: Rail, placed: [Placement], rival: Rival, a: Int, b: Int) {
-  require rival.is_spaced(rail, placed, 0, rail.length),
-    every each in placed { each.start <= each.end }
+proof fn rival_keeps_order(
+  rail: Rail,
+  placed: [Placement],
+  rival: Rival,
+  from: Int,
+  to: Int,
+  a: Int,
+  b: Int,
+) {
+  require rival.is_spaced(rail, placed, from, to), every each in placed { each.start <= each.end }
   require 0 <= a < b < placed.size
   decreases b
   claim rival.start(placed[a]) + rival.parts * (placed[a].end - placed[a].start + rail.gap)
     <= rival.start(placed[b])
 
-  if a < b - 1 { rival_keeps_order(rail, placed, rival, a, b - 1) }
+  if a < b - 1 { rival_keeps_order(rail, placed, rival, from, to, a, b - 1) }
 }
 
 // No rival can pass the held label, so it has to beat each side on that side's own stretch.
@@ -266,7 +273,7 @@ proof fn both_sides_are_unbeaten(
     rival.start(each) + rival.parts * (each.end - each.start)
       <= rival.parts * (pivot.start - rail.gap)
   } by {
-    rival_keeps_order(rail, placed, rival, at, middle)
+    rival_keeps_order(rail, placed, rival, 0, rail.length, at, middle)
   }
 
   prove rival.is_spaced(rail, before, 0, pivot.start - rail.gap)

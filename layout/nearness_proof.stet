@@ -5,12 +5,6 @@ part of labelrail
 
 spec fn Turns.of(self, each: Placement) -> Int { @by_index.get(each.index) else @last }
 
-// The labels in first..=last are exactly the gap apart.
-spec fn are_tight(rail: Rail, placed: [Placement], first: Int, last: Int) -> Bool {
-  0 <= first <= last < placed.size
-    and every at in first + 1..=last { placed[at - 1].end + rail.gap == placed[at].start }
-}
-
 spec fn is_at_start(turns: Turns, overhang: Overhang, each: Placement) -> Bool {
   each.start == -overhang.before or (each.start == 0 and turns.of(each) < turns.last)
 }

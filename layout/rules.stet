@@ -353,3 +353,82 @@ spec fn selected_are_nearest(
     }
   }
 }
+
+// The labels in first..=last are exactly the gap apart.
+spec fn are_tight(rail: Rail, placed: [Placement], first: Int, last: Int) -> Bool {
+  0 <= first <= last < placed.size
+    and every at in first + 1..=last { placed[at - 1].end + rail.gap == placed[at].start }
+}
+
+// Where the labels begin and end, or the rail does if they're on it.
+spec fn lowest_reach(placed: [Placement]) -> Int { min(0, placed.first()?.start else 0) }
+
+spec fn highest_reach(rail: Rail, placed: [Placement]) -> Int {
+  max(rail.length, placed.last()?.end else 0)
+}
+
+// Labels that pass an end are packed against a selected one, so they wouldn't fit on the rail
+// there.
+spec fn overhangs_are_packed(rail: Rail, placed: [Placement], selected: [Size]) -> Bool {
+  is_packed_before(rail, placed, selected)
+    and (highest_reach(rail, placed) == rail.length or any pin in 0..placed.size {
+      is_selected(selected, placed[pin].index) and are_tight(rail, placed, pin, placed.size - 1)
+    })
+}
+
+spec fn is_packed_before(rail: Rail, placed: [Placement], selected: [Size]) -> Bool {
+  lowest_reach(placed) == 0 or any pin in 0..placed.size {
+    is_selected(selected, placed[pin].index) and are_tight(rail, placed, 0, pin)
+  }
+}
+
+// No label could hang off the rail any less without moving a selected one.
+spec fn overhang_only_if_forced(
+  rail: Rail,
+  placed: [Placement],
+  selected: [Size],
+  overhang: Overhang,
+) -> Bool {
+  every rival: Rival {
+    if rival.is_allowed(rail, placed, selected, overhang)
+        and rival.keeps_choices(placed, selected, selected.size) {
+      every each in placed {
+        (each.start >= 0 or rival.start(each) <= each.start)
+          and (each.end <= rail.length or rival.start(each) >= each.start)
+      }
+    }
+  }
+}
+
+// It leaves every selected label where it is, and passes neither end any further than we do.
+spec fn Rival.is_fair_to_selection(
+  self,
+  rail: Rail,
+  placed: [Placement],
+  selected: [Size],
+) -> Bool {
+  @is_spaced(rail, placed, lowest_reach(placed), highest_reach(rail, placed))
+    and @keeps_choices(placed, selected, selected.size)
+}
+
+// This says of those rivals what `moves_least`, `is_last_of_equals` and `is_rounded_best` do.
+spec fn rest_move_least(
+  labels: [Label],
+  rail: Rail,
+  placed: [Placement],
+  selected: [Size],
+) -> Bool {
+  every rival: Rival {
+    if rival.is_fair_to_selection(rail, placed, selected) {
+      rival.does_no_better(labels, rail, placed)
+    }
+  }
+}
+
+spec fn Rival.does_no_better(self, labels: [Label], rail: Rail, placed: [Placement]) -> Bool {
+  ours = placed.sum(each => cost(labels, rail, each.index, each.start, 1))
+  theirs = placed.sum(each => cost(labels, rail, each.index, @start(each), @parts))
+  rounded = placed.sum(each => cost(labels, rail, each.index, @start_near(each), @parts))
+  is_no_further = every each in placed { @start(each) <= each.start }
+  rounded <= theirs and (@parts != 1 or ours < theirs or (ours == theirs and is_no_further))
+}

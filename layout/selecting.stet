@@ -50,6 +50,8 @@ fn arrange_selected(
   claim are_spaced(labels, rail, result, -overhang.before, rail.length + overhang.after)
   claim selected_are_on_rail(rail, result, selected)
   claim selected_are_nearest(labels, rail, result, selected, overhang)
+  claim overhangs_are_packed(rail, result, selected)
+  claim is_rest_settled(labels, rail, result, selected)
   claim keep_list_order(labels, result, none)
 
   order = in_rail_order(labels, indexes)
@@ -60,11 +62,14 @@ fn arrange_selected(
   var placed = List<Placement>()
   for at, pin in pinned {
     invariant is_done_before(labels, rail, selected, overhang, pinned, placed, at)
+    invariant is_packed_before(rail, placed, selected)
+      and is_rest_settled(labels, rail, placed, selected)
 
     if not turns.is_selected(pin.index) { continue }
     proof run_has_room(labels, rail, selected, overhang, order, pinned, placed, at)
     run = settle_between(labels, order[placed.size..at], rail, placed.last(), pin)
     proof run_and_pin_join(labels, rail, selected, overhang, order, pinned, placed, run, at)
+    proof run_and_pin_are_settled(labels, rail, selected, placed, run, pin)
     placed.append(run)
     placed.push(pin)
   }
@@ -72,6 +77,7 @@ fn arrange_selected(
   proof run_has_room(labels, rail, selected, overhang, order, pinned, placed, order.size)
   run = settle_between(labels, order[placed.size..], rail, placed.last(), none)
   proof last_run_joins(labels, rail, selected, overhang, order, pinned, placed, run)
+  proof last_run_is_settled(labels, rail, selected, placed, run)
   placed.append(run)
   proof selected_stay_nearest(labels, rail, selected, overhang, pinned, placed)
   placed

@@ -48,7 +48,20 @@ spec fn room_of(labels: [Label], rail: Rail, run: [Placement]) -> Int {
   run.sum(each => room_for(labels, rail, each.index))
 }
 
-// The run is settled in the stretch between its neighbors, which grows past an end if it must.
+// The part of the rail between a run's neighbors, which grows past an end if it must.
+spec fn bounds_between(
+  labels: [Label],
+  rail: Rail,
+  run: [Placement],
+  previous: Placement?,
+  next: Placement?,
+) -> (Int, Int) {
+  room = room_of(labels, rail, run)
+  limit = next?.start else (rail.length + rail.gap)
+  from = if previous is some(pin) { pin.end + rail.gap } else { min(0, limit - room) }
+  (from, max(limit, from + room) - rail.gap)
+}
+
 spec fn is_run_between(
   labels: [Label],
   rail: Rail,
@@ -56,10 +69,7 @@ spec fn is_run_between(
   previous: Placement?,
   next: Placement?,
 ) -> Bool {
-  room = room_of(labels, rail, run)
-  limit = next?.start else (rail.length + rail.gap)
-  from = if previous is some(pin) { pin.end + rail.gap } else { min(0, limit - room) }
-  to = max(limit, from + room) - rail.gap
+  (from, to) = bounds_between(labels, rail, run, previous, next)
   are_spaced(labels, rail, run, from, to) and is_settled(labels, rail, run, from, to)
 }
 
