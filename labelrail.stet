@@ -11,7 +11,7 @@ must terminate
 
 part layout/dropping, layout/fitting_proof, layout/holding_proof, layout/lemmas
 part layout/movement_proof, layout/nearness_proof, layout/rest_proof, layout/rules
-part layout/selecting, layout/selecting_proof, layout/settling
+part layout/selecting, layout/selecting_proof, layout/settling, layout/showing_proof
 
 import ./layout/pinning
 import ./layout/pooling
@@ -205,7 +205,9 @@ pub fn spread_selected(
 
   claim result.placed.sum(each => room_for(labels, rail, each.index)) <= rail.length + rail.gap
   claim result.dropped.is_empty() == all_fit(labels, rail)
+  claim drops_only_if_forced(labels, rail, result, none)
 
+  proof no_layout_needs_less_room(labels, rail)
   proof room_adds_up(labels, rail, labels.size)
 
   choice = choose(labels, rail, selected, rail.length + rail.gap)
@@ -234,6 +236,49 @@ pub fn spread_selected(
   proof packed_overhang_is_forced(rail, placed, selected, overhang)
   proof unbeaten_rest_move_least(labels, rail, placed, selected)
   Layout { placed, dropped: choice.dropped.sorted() }
+}
+
+// Selecting labels that the plain layout shows changes neither which are shown nor their order.
+pub proof fn selecting_loses_nothing(
+  labels: [Label],
+  rail: Rail,
+  selected: [Size],
+  overhang: Overhang,
+) {
+  require every index in selected {
+    index < labels.size and shown_in(spread(labels, rail)).has(index)
+  }
+
+  claim shown_in(spread_selected(labels, rail, selected, overhang))
+    == shown_in(spread(labels, rail))
+
+  plain = spread(labels, rail)
+  if plain.placed.size > 0 {
+    run_needs_its_room(labels, rail, plain.placed, 0, plain.placed.size)
+  }
+
+  both_show_the_same(
+    labels,
+    rail,
+    selected,
+    plain,
+    spread_selected(labels, rail, selected, overhang),
+  )
+}
+
+// An empty selection gives exactly the plain layout, whatever the overhangs.
+pub proof fn selecting_nothing_is_plain(labels: [Label], rail: Rail, overhang: Overhang) {
+  claim spread_selected(labels, rail, [], overhang) == spread(labels, rail)
+
+  whole = Stretch { from: 0, to: rail.length + rail.gap }
+  choice = choose(labels, rail, [], whole.to)
+  prove spread(labels, rail).dropped == choice.dropped.sorted()
+  prove spread_selected(labels, rail, [], overhang).dropped == choice.dropped.sorted()
+  prove spread(labels, rail).placed == arrange(labels, choice.kept, rail, whole)
+  prove spread_selected(labels, rail, [], overhang).placed
+    == arrange_selected(labels, choice.kept, rail, [], overhang)
+  prove arrange(labels, choice.kept, rail, whole)
+    == settle(labels, in_rail_order(labels, choice.kept), rail, whole)
 }
 
 fn indexes_of(labels: [Label]) -> List<Size> {

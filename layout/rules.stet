@@ -432,3 +432,5 @@ spec fn Rival.does_no_better(self, labels: [Label], rail: Rail, placed: [Placeme
   is_no_further = every each in placed { @start(each) <= each.start }
   rounded <= theirs and (@parts != 1 or ours < theirs or (ours == theirs and is_no_further))
 }
+
+spec fn shown_in(layout: Layout) -> [Size] { layout.placed.map(each => each.index) }

@@ -53,6 +53,9 @@ fn arrange_selected(
   claim overhangs_are_packed(rail, result, selected)
   claim is_rest_settled(labels, rail, result, selected)
   claim keep_list_order(labels, result, none)
+  claim if selected.is_empty() {
+    result == settle_between(labels, in_rail_order(labels, indexes), rail, none, none)
+  }
 
   order = in_rail_order(labels, indexes)
   turns = Turns(labels, selected)
@@ -75,6 +78,7 @@ fn arrange_selected(
   }
 
   proof run_has_room(labels, rail, selected, overhang, order, pinned, placed, order.size)
+  prove if selected.is_empty() { placed.is_empty() and order[placed.size..] == order }
   run = settle_between(labels, order[placed.size..], rail, placed.last(), none)
   proof last_run_joins(labels, rail, selected, overhang, order, pinned, placed, run)
   proof last_run_is_settled(labels, rail, selected, placed, run)
@@ -179,6 +183,9 @@ fn settle_between(
   proved require if next is some(pin) { 0 <= pin.start <= rail.length }
   claim result.map(each => each.index) == run
   claim is_run_between(labels, rail, result, previous, next)
+  claim if previous is none and next is none {
+    result == settle(labels, run, rail, Stretch { from: 0, to: rail.length + rail.gap })
+  }
 
   room = run.sum(index => rail.footprint(labels[index]))
   limit = next?.start else (rail.length + rail.gap)
