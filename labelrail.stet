@@ -155,6 +155,9 @@ pub fn spread_around(labels: [Label], rail: Rail, held: Size) -> Layout fails He
   prove is_permutation(shown, chosen.kept + [held])
   prove indexes_in(placed) == as_ints(shown)
   prove as_ints(chosen.kept + [held]) == as_ints(chosen.kept) + [Int(held)]
+
+  // Without this step, the search for the next one only just finishes.
+  proof permutation_map(shown, chosen.kept + [held], index => Int(index))
   proof fits_with_held(labels, rail, indexes_in(placed), as_ints(chosen.kept), held)
   proof nearest_cut_swaps_least(labels, rail, before, pivot, after, cut)
   prove every index in chosen.dropped {
