@@ -275,11 +275,7 @@ pub proof fn selecting_nothing_is_plain(labels: [Label], rail: Rail, overhang: O
 
   whole = Stretch { from: 0, to: rail.length + rail.gap }
   choice = choose(labels, rail, [], whole.to)
-  prove spread(labels, rail).dropped == choice.dropped.sorted()
-  prove spread_selected(labels, rail, [], overhang).dropped == choice.dropped.sorted()
   prove spread(labels, rail).placed == arrange(labels, choice.kept, rail, whole)
-  prove spread_selected(labels, rail, [], overhang).placed
-    == arrange_selected(labels, choice.kept, rail, [], overhang)
   prove arrange(labels, choice.kept, rail, whole)
     == settle(labels, in_rail_order(labels, choice.kept), rail, whole)
 }

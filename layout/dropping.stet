@@ -166,6 +166,8 @@ fn by_turn(labels: [Label], selected: [Size]) -> List<Size> {
   ranked.sort_with(
     (a, b) => turns[a] < turns[b] or (turns[a] == turns[b] and outranks(labels, a, b))
   )
+
+  // No two labels tie, so each has priority over all that follow it.
   proof has_no_repeats(ranked)
   ranked
 }

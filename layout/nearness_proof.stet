@@ -100,12 +100,8 @@ proof fn shift_is_stopped(
   require shifts[last] != high or is_at_end(rail, turns, overhang, placed[last])
   claim is_stopped(labels, rail, turns, overhang, placed, at)
 
-  same_shift_is_tight(rail, placed, starts, shifts, first, at)
-  same_shift_is_tight(rail, placed, starts, shifts, at, last)
   prove every other in at..placed.size {
     if shifts[other] == shifts[at] { are_tight(rail, placed, at, other) }
-  } by {
-    same_shift_is_tight(rail, placed, starts, shifts, at, other)
   }
 
   // It's the same looking back.
@@ -157,14 +153,11 @@ proof fn stopped_is_nearest(
   require rival.keeps_choices(placed, selected, turn_of(selected, placed[at].index))
   claim rival.is_no_nearer(labels, rail, placed[at])
 
-  (from, to) = (-overhang.before, rail.length + overhang.after)
   lead = rival.start(placed[at]) - placed[at].start
   prove every other in at..placed.size {
     if are_tight(rail, placed, at, other) {
       lead <= rival.start(placed[other]) - placed[other].start
     }
-  } by {
-    tight_labels_push(rail, placed, rival, from, to, at, other)
   }
 
   // It's the same looking back.
@@ -172,12 +165,7 @@ proof fn stopped_is_nearest(
     if are_tight(rail, placed, other, at) {
       lead >= rival.start(placed[other]) - placed[other].start
     }
-  } by {
-    tight_labels_push(rail, placed, rival, from, to, other, at)
   }
-
-  prove movement_of(labels, rail, placed[at]) >= 0 or lead <= 0
-  prove movement_of(labels, rail, placed[at]) <= 0 or lead >= 0
 }
 
 proof fn stopped_are_nearest(
@@ -227,12 +215,6 @@ proof fn selected_stay_nearest(
   prove every rival: Rival {
     if rival.is_allowed(rail, placed, selected, overhang) {
       rival.is_allowed(rail, pinned, selected, overhang)
-    }
-  }
-
-  prove every rival: Rival {
-    every turn in 0..selected.size {
-      if rival.keeps_choices(placed, selected, turn) { rival.keeps_choices(pinned, selected, turn) }
     }
   }
 }

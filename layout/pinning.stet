@@ -27,7 +27,6 @@ pub fn fit(wishes: [Wish], low: Value, high: Value) -> List<Value> {
   var levels = List<Value>()
   for done, block in blocks {
     invariant levels.size == end_of(blocks, done)
-    invariant every b in 0..done { is_spread(blocks[b], levels, low, high) }
 
     levels.grow_to(block.to, block.level.clamp(low, high))
   }
@@ -60,17 +59,12 @@ fn pool(wishes: [Wish]) -> List<Block> {
 
   var blocks = List<Block>()
   for at, wish in wishes {
-    invariant are_pooled(wishes, blocks) and end_of(blocks, blocks.size) == at
-
     var block = Block { from: at, to: at + 1, turn: wish.turn, level: wish.value }
-    proof single_is_fair(wishes, block)
     while blocks.last() is some(previous) and previous.level > block.level {
       invariant are_pooled(wishes, blocks) and end_of(blocks, blocks.size) == block.from
       invariant is_fair(wishes, block) and block.from < block.to == at + 1
 
-      spec next = block
       block = previous.merged_with(block)
-      proof merged_is_fair(wishes, previous, next, block)
       _ = blocks.pop()
     }
 

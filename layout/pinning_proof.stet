@@ -41,30 +41,6 @@ spec fn is_spread(block: Block, levels: [Value], low: Int, high: Int) -> Bool {
     and every at in block.from..block.to { levels[at] == max(low, min(block.level, high)) }
 }
 
-proof fn single_is_fair(wishes: [Wish], block: Block) {
-  require block.from + 1 == block.to <= wishes.size
-  require block.turn == wishes[block.from].turn, block.level == wishes[block.from].value
-  claim is_fair(wishes, block)
-}
-
-proof fn merged_is_fair(wishes: [Wish], first: Block, second: Block, merged: Block) {
-  require is_fair(wishes, first), is_fair(wishes, second)
-  require first.to == second.from, first.level > second.level
-  require merged.from == first.from,
-    merged.to == second.to,
-    merged.turn == min(first.turn, second.turn)
-  require merged.level == if first.turn <= second.turn { first.level } else { second.level }
-  claim is_fair(wishes, merged)
-
-  prove every at in first.from..first.to { is_fair_to(wishes, merged, at) } by {
-    prove is_fair_to(wishes, first, at)
-  }
-
-  prove every at in second.from..second.to { is_fair_to(wishes, merged, at) } by {
-    prove is_fair_to(wishes, second, at)
-  }
-}
-
 proof fn only_turns_stop(
   wishes: [Wish],
   blocks: [Block],
@@ -86,7 +62,5 @@ proof fn only_turns_stop(
   block = blocks[count - 1]
   if at < block.from {
     only_turns_stop(wishes, blocks, levels, low, high, at, count - 1)
-  } else {
-    prove is_fair_to(wishes, block, at)
   }
 }

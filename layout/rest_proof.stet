@@ -32,7 +32,6 @@ proof fn full_run_is_tight(labels: [Label], rail: Rail, run: [Placement], from: 
   prove every at in 1..run.size { run[at - 1].end + rail.gap == run[at].start } by {
     run_needs_its_room(labels, rail, run, 0, at)
     run_needs_its_room(labels, rail, run, at, run.size)
-    prove run == run[..at] + run[at..]
   }
 }
 
@@ -67,17 +66,9 @@ proof fn rival_stays_between(
 
   claim rival.is_spaced(rail, placed[first..end], low, high)
 
-  prove every at in first..end { rival.parts * low <= rival.start(placed[at]) } by {
-    if first > 0 {
-      rival_keeps_order(rail, placed, rival, from, to, first - 1, at)
-    }
-  }
-
   prove every at in first..end {
     rival.start(placed[at]) + rival.parts * (placed[at].end - placed[at].start)
       <= rival.parts * high
-  } by {
-    if end < placed.size { rival_keeps_order(rail, placed, rival, from, to, at, end) }
   }
 }
 
@@ -96,9 +87,6 @@ proof fn rival_is_fair_to_prefix(
 
   if placed.size == 0 { return }
   (all, last) = (placed + more, placed.size - 1)
-  prove every at, each in placed { each == all[at] }
-  prove rival.start(placed[last]) == rival.parts * placed[last].start
-  prove rival.parts * placed[last].end <= rival.parts * rail.length
   prove every at, each in placed {
     rival.start(each) + rival.parts * (each.end - each.start) <= rival.parts * rail.length
   } by {
@@ -128,12 +116,7 @@ proof fn run_beats_rival(
   all = placed + run + pins
   (first, end) = (placed.size, placed.size + run.size)
   (from, to) = bounds_between(labels, rail, run, placed.last(), pins.last())
-  prove all[first..end] == run
-  prove all[first] == run[0] and all[end - 1] == run[run.size - 1]
   run_needs_its_room(labels, rail, run, 0, run.size)
-  prove first == 0 or all[first - 1] == placed[first - 1]
-  prove pins.size == 0 or all[end] == pins[0]
-  prove pins.size == 0 or to == pins[0].start - rail.gap
   rival_stays_between(rail, all, rival, first, end, from, to)
 }
 
@@ -152,37 +135,13 @@ proof fn run_keeps_rest_settled(
   claim is_rest_settled(labels, rail, placed + run + pins, selected)
 
   all = placed + run + pins
-  prove all == placed + (run + pins)
   prove every rival: Rival {
     if rival.is_fair_to_selection(rail, all, selected) { rival.is_beaten(labels, rail, all) }
   } by {
     rival_is_fair_to_prefix(rail, selected, placed, run + pins, rival)
-    prove rival.is_beaten(labels, rail, placed)
     run_beats_rival(labels, rail, selected, placed, run, pins, rival)
-    prove pins.size == 0 or all[all.size - 1] == pins[0]
     prove every each in pins { rival.start(each) == rival.parts * each.start }
-    unmoved_is_beaten(labels, rail, pins, rival)
-    beaten_parts_join(labels, rail, placed, run, rival)
-    beaten_parts_join(labels, rail, placed + run, pins, rival)
   }
-}
-
-proof fn unmoved_is_beaten(labels: [Label], rail: Rail, placed: [Placement], rival: Rival) {
-  require rival.parts >= 1, every each in placed { rival.start(each) == rival.parts * each.start }
-  claim rival.is_beaten(labels, rail, placed)
-
-  prove every each in placed { rival.loss(labels, rail, each) == 0 }
-}
-
-proof fn beaten_parts_join(
-  labels: [Label],
-  rail: Rail,
-  a: [Placement],
-  b: [Placement],
-  rival: Rival,
-) {
-  require rival.is_beaten(labels, rail, a), rival.is_beaten(labels, rail, b)
-  claim rival.is_beaten(labels, rail, a + b)
 }
 
 proof fn run_and_pin_are_settled(
@@ -202,10 +161,7 @@ proof fn run_and_pin_are_settled(
 
   run_keeps_rest_settled(labels, rail, selected, placed, run, [pin])
   all = placed + run + [pin]
-  if placed.size > 0 {
-    stays_packed_before(rail, selected, placed, run + [pin])
-    prove all == placed + (run + [pin])
-  } else if lowest_reach(all) < 0 {
+  if placed.size == 0 and lowest_reach(all) < 0 {
     full_run_is_tight(
       labels,
       rail,
@@ -213,18 +169,6 @@ proof fn run_and_pin_are_settled(
       pin.start - room_of(labels, rail, run),
       pin.start - rail.gap,
     )
-    prove are_tight(rail, all, 0, run.size) and all[run.size] == pin
-  }
-}
-
-proof fn stays_packed_before(rail: Rail, selected: [Size], placed: [Placement], more: [Placement]) {
-  require placed.size > 0, is_packed_before(rail, placed, selected)
-  claim is_packed_before(rail, placed + more, selected)
-
-  prove every pin in 0..placed.size {
-    if are_tight(rail, placed, 0, pin) {
-      are_tight(rail, placed + more, 0, pin) and (placed + more)[pin] == placed[pin]
-    }
   }
 }
 
@@ -243,15 +187,12 @@ proof fn last_run_is_settled(
   claim is_rest_settled(labels, rail, placed + run, selected)
 
   all = placed + run
-  prove all == placed + run + []
   run_keeps_rest_settled(labels, rail, selected, placed, run, [])
   if placed.size == 0 { return }
-  stays_packed_before(rail, selected, placed, run)
   if highest_reach(rail, all) > rail.length {
     pin = placed.size - 1
     from = placed[pin].end + rail.gap
     full_run_is_tight(labels, rail, run, from, from + room_of(labels, rail, run) - rail.gap)
-    prove are_tight(rail, all, pin, all.size - 1) and all[pin] == placed[pin]
   }
 }
 

@@ -11,7 +11,6 @@ fn Turns.new(labels: [Label], selected: [Size]) -> Turns {
 
   var by_index = List.filled(labels.size, Size(selected.size))
   for turn, index in reverse selected {
-    invariant by_index.size == labels.size
     invariant every each in 0..labels.size {
       turn_of(selected, each) < turn or by_index[each] == turn_of(selected, each)
     }
@@ -60,10 +59,10 @@ fn arrange_selected(
   order = in_rail_order(labels, indexes)
   turns = Turns(labels, selected)
   pinned = pin_selected(labels, order, rail, turns, overhang)
-  prove is_draft(labels, rail, selected, overhang, order, pinned)
   proof stopped_are_nearest(labels, rail, selected, overhang, turns, pinned)
   var placed = List<Placement>()
   for at, pin in pinned {
+    // What's placed so far ends at the last selected label, so the next run starts there.
     invariant is_done_before(labels, rail, selected, overhang, pinned, placed, at)
     invariant is_packed_before(rail, placed, selected)
       and is_rest_settled(labels, rail, placed, selected)
@@ -78,7 +77,6 @@ fn arrange_selected(
   }
 
   proof run_has_room(labels, rail, selected, overhang, order, pinned, placed, order.size)
-  prove if selected.is_empty() { placed.is_empty() and order[placed.size..] == order }
   run = settle_between(labels, order[placed.size..], rail, placed.last(), none)
   proof last_run_joins(labels, rail, selected, overhang, order, pinned, placed, run)
   proof last_run_is_settled(labels, rail, selected, placed, run)

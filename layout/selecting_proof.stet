@@ -137,7 +137,6 @@ proof fn run_and_pin_join(
   run_has_room(labels, rail, selected, overhang, order, pinned, placed, at)
   prove room_of(labels, rail, run)
     == order[placed.size..at].sum(index => room_for(labels, rail, index))
-  prove every k, each in run { each.index == pinned[placed.size + k].index }
 }
 
 proof fn last_run_joins(
@@ -161,5 +160,4 @@ proof fn last_run_joins(
   run_has_room(labels, rail, selected, overhang, order, pinned, placed, pinned.size)
   prove room_of(labels, rail, run)
     == order[placed.size..].sum(index => room_for(labels, rail, index))
-  prove every k, each in run { each.index == pinned[placed.size + k].index }
 }

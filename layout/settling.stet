@@ -22,8 +22,6 @@ fn settle(labels: [Label], order: [Size], rail: Rail, stretch: Stretch) -> List<
   placed = place_shifted(labels, order, rail, packing.starts, shifts)
 
   spec end = stretch.to - rail.gap
-  prove stand_for(labels, rail, placed, packing.wanted, shifts)
-  prove are_packed(rail, placed, shifts, high, end)
   prove every rival: Rival {
     if rival.is_spaced(rail, placed, stretch.from, end) { rival.is_beaten(labels, rail, placed) }
   } by {
@@ -108,13 +106,6 @@ fn place_shifted(
 
   var placed = List<Placement>()
   for at, index in order {
-    invariant placed.size == at
-    invariant every done in 0..at {
-      placed[done].index == order[done]
-        and placed[done].start == packed_starts[done] + shifts[done]
-        and is_true_to_label(labels, rail, placed[done])
-    }
-
     placed.push(rail.place(labels[index], index, packed_starts[at] + shifts[at]))
   }
 

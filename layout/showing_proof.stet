@@ -14,7 +14,8 @@ spec fn is_chosen(labels: [Label], rail: Rail, selected: [Size], layout: Layout)
     }
 }
 
-// If each label that counts is among the others, they take no more room than the others do.
+// If the others include a label and all that come ahead of it, they take at least the room of
+// those.
 proof fn some_need_less_room(
   labels: [Label],
   rail: Rail,
@@ -40,11 +41,9 @@ proof fn some_need_less_room(
   }
 
   rest = betters[..betters.size - 1]
-  prove betters == rest + [last]
   prove not rest.has(last)
   if has_priority(labels, selected, last, dropped) {
     at = others.find(last) else 0
-    sum_without(others, at, index => room_for(labels, rail, index))
     some_need_less_room(labels, rail, selected, rest, others.without(at), dropped)
   } else {
     some_need_less_room(labels, rail, selected, rest, others, dropped)
