@@ -4,7 +4,7 @@ Spreads labels or margin notes along one line, so that they keep their order, ne
 Add it to a Stet program with `stet add PATH/TO/THIS/FOLDER charts/labelrail`, and then:
 
 ```stet
-import charts/labelrail { Label, Rail }
+import charts/labelrail { Label, Overhang, Rail }
 
 fn main() {
   names = ["Apples", "Pears", "Plums", "Figs"]
@@ -24,9 +24,18 @@ fn main() {
 
   for index in layout.dropped { Console.print("{names[index]}: no room") }
 
-  // Hold Pears on its target, unless that would hang it off the rail.
-  selected = labelrail.spread_around(labels, rail, 1) catch _ { layout }
-  Console.print("with Pears held: {selected.placed.map(each => each.start)}")
+  // Select Pears, and then Apples, which goes as near its target as Pears allows.
+  compared = labelrail.spread_selected(labels, rail, [1, 0])
+  Console.print("with Pears and Apples selected: {compared.placed.map(each => each.start)}")
+
+  // Apples only reaches its target on a shorter rail if the others may slide off its end.
+  short = Rail { length: 80, gap: 2 }
+  slid = labelrail.spread_selected(labels, short, [0], Overhang { after: 50 })
+  Console.print("with an overhang: {slid.placed.map(each => each.start)}")
+
+  // Hold Pears exactly on its target, unless that would hang it off the rail.
+  held = labelrail.spread_around(labels, rail, 1) catch _ { layout }
+  Console.print("with Pears held: {held.placed.map(each => each.start)}")
 }
 ```
 ```text
@@ -34,33 +43,45 @@ Apples: 21 to 41, line 40 to 31
 Pears: 43 to 63, line 46 to 53
 Plums: 65 to 85, line 70 to 75
 Figs: no room
+with Pears and Apples selected: [14, 36, 60]
+with an overhang: [30, 52, 74]
 with Pears held: [14, 36, 60]
 ```
 
-demo/main.stet draws a whole line chart as an SVG. Build it with `stet build demo/main.stet -o tmp/chart`, and run `tmp/chart > tmp/chart.svg`, or `tmp/chart Grapes > tmp/chart.svg` to hold a name.
+demo/main.stet draws a whole line chart as an SVG. Build it with `stet build demo/main.stet -o tmp/chart`, and run `tmp/chart > tmp/chart.svg`, or `tmp/chart Grapes Limes > tmp/chart.svg` to select any number of names.
+
+## Select or hold?
+**Select** when a reader hovers over a line, clicks a note or picks several to compare. It never refuses, and as long as the selected labels were showing, no label vanishes or changes places. In return, a selected label may stop short of its target. For notes in a margin, allow an overhang, so that the selected note can sit level with its line while others slide out of view.
+
+**Hold** when one label has to be exactly on its target, even if others are dropped for it, and you'd rather have a failure than have it anywhere else.
 
 ## The calls
 | Call | What it does |
 |-|-|
 | `spread(labels, rail)` | Lays out labels that come in any order. |
-| `spread_around(labels, rail, held)` | Does the same with `labels[held]` exactly at its target. It fails with `HeldOffRail` if that label would hang off the rail there. |
+| `spread_selected(labels, rail, selected, overhang)` | Does the same, but favors the labels whose indexes are in `selected`, first choice first. `overhang` can be left out. |
+| `spread_around(labels, rail, held)` | Lays them out with `labels[held]` exactly at its target. It fails with `HeldOffRail` if that label would hang off the rail there. |
 
 | Type | Its fields |
 |-|-|
 | `Label` | `target`, which may be off the rail; `size`; and `importance` (1 unless given), which is both the weight of its squared movement and its rank when there's no room. |
 | `Rail` | `length`, counted from 0; `gap` (0 unless given), kept between labels but not at the ends; and `anchor`, the point of a label that wants to be at its target. That's `:center` unless given, or `:start` for notes that begin level with their line. |
+| `Overhang` | `before` the rail's start and `after` its end (each 0 unless given): how far past it an unselected label may reach. |
 | `Layout` | `placed`, in order along the rail; and `dropped`, the other labels' indexes, lowest first. |
 | `Placement` | The label's `index` in your list, its `start` and `end`, and its `connector`. |
 | `Connector` | `from` the target `to` the label's anchor, both along the rail. You choose how far apart to draw them across it. |
 
 - **Numbers are whole,** in any unit. For finer positions than pixels, use a smaller unit, such as 1/64 of a pixel. The center of an odd size is rounded down, to `size / 2` from the label's start.
-- **Ranges.** Targets go from -10^12 to 10^12, sizes, lengths and gaps from 0 to 10^12, and importances from 1 to 10^10. A number outside its range panics, as does a `held` that isn't in the list. Test outside data with `Position.of(n)`, `Length.of(n)` and `Importance.of(n)`, which return none for those.
+- **Ranges.** Targets go from -10^12 to 10^12, sizes, lengths, gaps and overhangs from 0 to 10^12, and importances from 1 to 10^10. A number outside its range panics, as does a held or selected index that isn't in the list. Test outside data with `Position.of(n)`, `Length.of(n)` and `Importance.of(n)`, which return none for those.
 - **Ties** go by your list. Labels with the same target keep its order, except that a held one changes places with as few of them as it takes to save a label from being dropped. Of two equally important labels, the later one is dropped. Of two layouts that move the labels equally, you get the one further along the rail, so a half is rounded up.
 - **Dropping.** Room is given out from the most important label down, so a small label can stay when a larger, more important one can't fit. Only a label with the same target can go on either side of a held one, so each side has only its own room, and a hold can drop a label that `spread` would show.
-- **Time** grows as n log n. A million labels take about a second.
+- **Selecting.** The selected labels get their room first, in the order selected, and one that doesn't fit is dropped and has no further effect. Overhangs add no room. A label named twice counts where it's first named. Each selected label stays on the rail, and goes as near its target as the earlier ones and the room for the others allow, whatever its importance. The rest settle between them, and pass an end only if they don't fit between it and the nearest selected label.
+- **Time** grows as n log n, however many labels are selected. A million labels take about a second.
 
 ## What's proved
-These hold for both calls and for every input. They rely on the standard library doing what it says. labelrail.stet has the claims, and layout/rules.stet defines their terms.
+These hold for every input. They rely on the standard library doing what it says. labelrail.stet has the claims, and layout/rules.stet defines their terms.
+
+For `spread` and `spread_around`:
 - Placed labels have their own sizes, lie on the rail, come in the order of their targets and are at least the gap apart.
 - Labels with the same target keep the order of your list. Only a held one may leave it, and only to pass a label that it has to pass for the placed labels to fit.
 - Each connector runs from its label's target to its anchor, and no two cross.
@@ -74,6 +95,18 @@ These hold for both calls and for every input. They rely on the standard library
 
 With a held label, the placings that are compared hold it too. Those that are compared for movement have the same order as yours. Those that are compared for dropping keep the list's order for labels with the same target, apart from the held one. So nothing is proved about what other swaps might save.
 
-**Checked as your program runs,** unless it proves them: that the numbers you give are in their ranges, and that `held` is in the list. Either mistake panics in your code, before the package starts.
+For `spread_selected`:
+- Placed labels have their own sizes, come in the order of their targets and then of your list, and are at least the gap apart. Each connector runs from its label's target to its anchor, and no two cross.
+- Selected labels lie on the rail, and the rest within the overhangs.
+- If `spread` shows every selected label, the same labels are shown in the same order. An empty selection gives exactly the layout of `spread`.
+- The placed labels would fit on the rail with no overhang. A label is dropped only if it can't fit there with the placed ones that get their room before it, so nothing is dropped if they all fit.
+- Any other place for a selected label is further from its target, breaks one of the first two rules, or moves a label that was selected before it.
+- Labels that pass an end are packed against a selected one, exactly the gap apart. None could hang off any less without moving a selected label.
+- Of the placings that leave the selected labels where they are and pass neither end any further, none has less weighted squared movement. Ties and rounding are as for `spread`.
+- Every label is either placed or dropped, once, and `dropped` is sorted. A call always ends, and doesn't panic if the selected indexes are in the list and memory lasts.
 
-**Only tested:** that no such swap would save a label from being dropped if they're all one size, that a million labels can be laid out, that `stet add` warns of no panics, the defaults, the example above, the failure's message and the demo. The times were measured, and aren't proved. The tests also compare layouts of up to nine labels with brute-force searches, including at the limits of the numbers.
+The placings that are compared have the same labels in the same order.
+
+**Checked as your program runs,** unless it proves them: that the numbers you give are in their ranges, and that each held or selected index is in the list. Either mistake panics in your code, before the package starts.
+
+**Only tested:** that no swap among labels with the same target would save one from being dropped by a hold if they're all one size, that leaving a dropped label out of the selection gives the same layout, that a million labels can be laid out, that `stet add` warns of no panics, the defaults, the example above, the failure's message and the demo. The times were measured, and aren't proved. The tests also compare layouts of up to nine labels with brute-force searches, with and without a selection, including at the limits of the numbers.
