@@ -1,16 +1,19 @@
 # Notes
 
 ## Open questions about the spec
-None.
+- **Should a dragged label ever pass another?** The ticket has the pointer stand in for the label's target, but starts its connector at the real one. If the pointer set its place in the order too, dragging it past a neighbor's target would cross their connectors, against rule 1 and SPEC.md. The ticket doesn't name that rule, so it stands, and the label pushes its neighbors ahead of it. On a rail of 200 with a gap of 2, and labels of size 20 at 50, 100 and 150, dragging the first to 120 gives starts of 110, 132 and 154. Passing would give 110, 88 and 140.
+- **May it pass one that shares its target?** That would cross no connectors. For now it doesn't, since a selected label doesn't (rule 7).
 
 ## Rules that must always hold
-1. My labels come in the order of their targets, so their connectors never cross.
+1. My labels come in the order of their targets, so their connectors never cross. That goes for a dragged label too, by its real target.
 2. No two labels are closer than the gap I asked for. None hangs off the rail, unless I'm selecting and allow an overhang. Even then no selected label does, and no other does further than I allowed or further than it has to, with the selected ones where they are.
 3. My labels move as little as they can: their weighted squared movement is the smallest possible, before rounding. Where two layouts tie, I get the one further along the rail. When I select, each selected label is as near its target as it can be, given those that I selected before it, and the rest then move as little as they can.
 4. The label that I hold is shown, exactly at its target.
 5. Nothing is dropped if everything fits, and no label is dropped to make room for a less important one, unless I hold or select that one. A selected label gives way only to those that I selected before it. With a held label, everything fits when the labels before it fit between it and the start of the rail, and those after it between it and the end, each with one gap. It may take any place among the labels that share its target. Otherwise, room on one side is no help to the other.
 6. No label goes missing: each is either placed or reported as dropped, once.
 7. If the plain layout shows every label that I select, selecting shows exactly the same labels, in the same order.
+8. The label that I drag is as near the pointer as it can be, and its connector still starts at its real target. In the other rules it counts as the only selected label, which aims for the pointer in place of its target.
+9. Dragging a label to its own target gives exactly the layout that selecting it alone does.
 
 ## Other rules
 - A label of size 0 is allowed, and still keeps the gap from its neighbors.
@@ -23,3 +26,5 @@ None.
 - Selecting gives out room over the whole rail: to the selected labels in the order selected, and then to the rest by importance. Overhangs add none. A selected label that doesn't fit is dropped, and has no further effect.
 - Importance plays no part in where a selected label goes.
 - Each overhang is 0 unless given, and has the range of a length. Unselected labels pass an end only when those between it and the nearest selected label don't fit there, and are then packed against that one, exactly the gap apart.
+- Dragging never refuses, and remembers nothing between calls. The pointer has the range of a target, and may be off the rail. An index outside my list panics.
+- A dragged label is dropped only if it's longer than the rail, and then I get the plain layout.
