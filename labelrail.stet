@@ -33,7 +33,7 @@ pub type Anchor = center | start
 // The rail runs from 0 to `length`. The gap is kept between labels, and not at the rail's ends.
 pub data Rail { length: Length, gap: Length = 0, anchor: Anchor = :center }
 
-// How far past each end of the rail the labels that aren't selected may reach.
+// How far past each end of the rail the labels that aren't selected or dragged may reach.
 pub data Overhang { before: Length = 0, after: Length = 0 }
 
 // The line that ties a label to what it names. It runs from the label's target to its anchor, and
@@ -215,7 +215,7 @@ pub fn spread_selected(
 
   choice = choose(labels, rail, selected, rail.length + rail.gap)
   spec chosen = choice
-  placed = arrange_selected(labels, choice.kept, rail, selected, overhang)
+  placed = arrange_selected(labels, choice.kept, rail, selected, 0, overhang)
 
   prove every index in chosen.dropped {
     placed.sum(each => room_ahead(labels, rail, selected, each.index, index))
@@ -238,6 +238,24 @@ pub fn spread_selected(
   )
   proof packed_overhang_is_forced(rail, placed, selected, overhang)
   proof unbeaten_rest_move_least(labels, rail, placed, selected)
+  Layout { placed, dropped: choice.dropped.sorted() }
+}
+
+// Like selecting the label at index `dragged` alone, but its anchor goes as near `pointer` as it
+// can. Its connector still starts at its target, so it pushes the others along and never passes
+// one, which would cross their connectors.
+pub fn spread_dragged(
+  labels: [Label],
+  rail: Rail,
+  dragged: Size,
+  pointer: Position,
+  overhang: Overhang = Overhang {},
+) -> Layout {
+  require dragged < labels.size
+
+  choice = choose(labels, rail, [dragged], rail.length + rail.gap)
+  pull = pointer - labels[dragged].target
+  placed = arrange_selected(labels, choice.kept, rail, [dragged], pull, overhang)
   Layout { placed, dropped: choice.dropped.sorted() }
 }
 

@@ -260,6 +260,84 @@ test "an overhang makes no room, and a selected label that doesn't fit has no ef
   expect layout.starts() == [(0, 0), (2, 70)] and layout.dropped == [1, 3]
 }
 
+const three_apart: List<Label> = [label(50, 20), label(100, 20), label(150, 20)]
+const roomy_rail = Rail { length: 200, gap: 2 }
+
+test "a dragged label follows the pointer, and its connector still starts at its target" {
+  expect spread_dragged(three_apart, roomy_rail, 1, 100).starts() == [(0, 40), (1, 90), (2, 140)]
+
+  clear = spread_dragged(three_apart, roomy_rail, 1, 110)
+  expect clear.starts() == [(0, 40), (1, 100), (2, 140)]
+  expect clear.placed[1].connector == Connector { from: 100, to: 110 }
+
+  pushing = spread_dragged(three_apart, roomy_rail, 1, 140)
+  expect pushing.starts() == [(0, 40), (1, 130), (2, 152)] and pushing.dropped.is_empty()
+  expect pushing.placed[1].connector == Connector { from: 100, to: 140 }
+  expect pushing.placed[2].connector == Connector { from: 150, to: 162 }
+}
+
+test "a dragged label stays on the rail when the pointer leaves it, whatever the overhangs" {
+  overhang = each(Overhang {}, Overhang { before: 500, after: 500 })
+  at_end = spread_dragged(three_apart, roomy_rail, 2, 260, overhang)
+  expect at_end.starts() == [(0, 40), (1, 90), (2, 180)]
+  expect at_end.placed[2].connector == Connector { from: 150, to: 190 }
+
+  at_start = spread_dragged(three_apart, roomy_rail, 0, -30, overhang)
+  expect at_start.starts() == [(0, 0), (1, 90), (2, 140)]
+  expect at_start.placed[0].connector == Connector { from: 50, to: 10 }
+}
+
+test "a drag pushes labels past the rail's end, as far as they may and no further than they must" {
+  labels = [label(50, 20), label(80, 20), label(95, 20)]
+  (little, plenty) = (Overhang { after: 12 }, Overhang { after: 50 })
+  expect spread_dragged(labels, plain_rail, 0, 70).starts() == [(0, 40), (1, 60), (2, 80)]
+  expect spread_dragged(labels, plain_rail, 0, 70, little).starts() == [(0, 52), (1, 72), (2, 92)]
+  expect spread_dragged(labels, plain_rail, 0, 70, plenty).starts() == [(0, 60), (1, 80), (2, 100)]
+}
+
+test "a dragged note stops short of the pointer, unless those above it may slide out" {
+  notes = [label(10, 40), label(20, 40), label(120, 40), label(200, 40)]
+  margin = Rail { length: 300, gap: 5, anchor: :start }
+  stopped = spread_dragged(notes, margin, 2, 30)
+  expect stopped.starts() == [(0, 0), (1, 45), (2, 90), (3, 200)]
+  expect stopped.placed[2].connector == Connector { from: 120, to: 90 }
+
+  slid = spread_dragged(notes, margin, 2, 30, Overhang { before: 500 })
+  expect slid.starts() == [(0, -60), (1, -15), (2, 30), (3, 200)]
+  expect slid.placed[2].connector == Connector { from: 120, to: 30 }
+}
+
+test "a dragged label gets its room first, even if it's the least important" {
+  labels = [label(40, 20, 3), label(46, 20, 2), label(70, 20, 2), label(50, 40)]
+  layout = spread_dragged(labels, Rail { length: 100, gap: 2 }, 3, 68)
+  expect layout.starts() == [(0, 4), (1, 26), (3, 48)] and layout.dropped == [2]
+  expect layout.placed[2].connector == Connector { from: 50, to: 68 }
+}
+
+test "a dragged label that's longer than the rail is dropped, and has no further effect" {
+  layout = spread_dragged([label(30, 20), label(50, 120)], plain_rail, 1, 60)
+  expect layout.starts() == [(0, 20)] and layout.dropped == [1]
+}
+
+test "a dragged label of odd size has its middle unit on the pointer" {
+  expect spread_dragged([label(50, 5)], plain_rail, 0, 70).placed
+    == [Placement { index: 0, start: 68, end: 73, connector: Connector { from: 50, to: 70 } }]
+}
+
+test "a label that's dragged past its neighbors' targets pushes them, so no connectors cross" {
+  expect spread_dragged(three_apart, roomy_rail, 0, 120).starts() == [(0, 110), (1, 132), (2, 154)]
+  expect spread_dragged(three_apart, roomy_rail, 0, 190).starts() == [(0, 136), (1, 158), (2, 180)]
+  expect spread_dragged(three_apart, roomy_rail, 2, 10).starts() == [(0, 0), (1, 22), (2, 44)]
+  expect spread_dragged(three_apart, roomy_rail, 2, 10, Overhang { before: 500 }).starts()
+    == [(0, -44), (1, -22), (2, 0)]
+}
+
+test "a dragged label doesn't pass one that shares its target" {
+  labels = [label(50, 10), label(50, 10)]
+  expect spread_dragged(labels, plain_rail, 0, 70).starts() == [(0, 65), (1, 75)]
+  expect spread_dragged(labels, plain_rail, 1, 30).starts() == [(0, 15), (1, 25)]
+}
+
 const limit = 1_000_000_000_000
 const most_important = 10_000_000_000
 const longest_rail = Rail { length: limit, anchor: :start }
@@ -314,6 +392,18 @@ test "a label can hang a whole rail's length off either end of the longest rail"
   rail = Rail { length: limit, gap: limit }
   expect spread_selected([label(limit, 0), label(limit, 0)], rail, [0], overhang).starts()
     == [(0, limit), (1, 2 * limit)]
+}
+
+test "a label can be dragged from one end of the range to the other" {
+  rail = Rail { length: limit }
+  connector = Connector { from: -limit, to: limit - 5 }
+  expect spread_dragged([label(-limit, 10)], rail, 0, limit).placed
+    == [Placement { index: 0, start: limit - 10, end: limit, connector }]
+
+  // This is the furthest that a label can want to shift.
+  (labels, widest_gap) = ([label(limit, 0), label(limit, 0)], Rail { ..rail, gap: limit })
+  expect spread_dragged(labels, widest_gap, 1, -limit, Overhang { before: limit }).starts()
+    == [(0, -limit), (1, 0)]
 }
 
 expect "{HeldOffRail { index: 3 }}" == "label 3 can't be held, as it would hang off the rail"

@@ -33,12 +33,14 @@ fn Turns.is_selected(self, index: Size) -> Bool {
   @by_index[index] < @last
 }
 
-// Like `arrange`, on the whole rail and with a selection.
+// Like `arrange`, on the whole rail and with a selection. The selected labels aim for `pull` past
+// their targets, which is 0 unless one is being dragged.
 fn arrange_selected(
   labels: [Label],
   take indexes: List<Size>,
   rail: Rail,
   selected: [Size],
+  pull: Int,
   overhang: Overhang,
 ) -> List<Placement> {
   proved require every index in indexes { index < labels.size }
@@ -58,7 +60,7 @@ fn arrange_selected(
 
   order = in_rail_order(labels, indexes)
   turns = Turns(labels, selected)
-  pinned = pin_selected(labels, order, rail, turns, overhang)
+  pinned = pin_selected(labels, order, rail, turns, pull, overhang)
   proof stopped_are_nearest(labels, rail, selected, overhang, turns, pinned)
   var placed = List<Placement>()
   for at, pin in pinned {
@@ -85,13 +87,14 @@ fn arrange_selected(
   placed
 }
 
-// Places labels that are in order and are known to fit, with each selected one as near its target
+// Places labels that are in order and are known to fit, with each selected one as near its aim
 // as the earlier ones allow. The rest only keep their room, and still have to be settled.
 fn pin_selected(
   labels: [Label],
   order: [Size],
   rail: Rail,
   turns: Turns,
+  pull: Int,
   overhang: Overhang,
 ) -> List<Placement> {
   proved require every index in order { index < labels.size }, turns.by_index.size == labels.size
@@ -109,7 +112,7 @@ fn pin_selected(
 
   packing = pack(labels, order, rail)
   wishes = List.filled_by(order.size, at => pinning.Wish {
-    value: packing.wanted[at].value,
+    value: packing.wanted[at].value + if turns.is_selected(order[at]) { pull } else { 0 },
     turn: turns.by_index[order[at]],
   })
 
