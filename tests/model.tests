@@ -1,6 +1,6 @@
 // Checks whole layouts against the spec's words, using nothing of the package's but its calls.
 
-import labelrail { Anchor, Importance, Label, Layout, Overhang, Rail }
+import labelrail { Anchor, Importance, Label, Layout, Overhang, Position, Rail }
 
 type Target = Int where -5 <= it <= 65
 type SmallSize = Int where 0 <= it <= 20
@@ -395,11 +395,75 @@ fn check_selections(labels: [Label], rail: Rail, picks: [u8], overhang: Overhang
   }
 }
 
-data Selecting { question: Question, selected: List<Size>, overhang: Overhang }
+test "dragging on a crowded rail keeps every rule" (
+  crowd: Crowd,
+  length: ShortLength,
+  gap: SmallGap,
+  anchor: Anchor,
+  pointer: Target,
+  before: SmallOverhang,
+  after: SmallOverhang,
+) {
+  labels = crowd.map(((target, size, importance)) => Label { target, size, importance })
+  check_drags(labels, Rail { length, gap, anchor }, pointer, Overhang { before, after })
+}
 
-fn Selecting.check(self) {
-  (labels, rail) = (@question.labels, @question.rail)
-  layout = labelrail.spread_selected(labels, rail, @selected, @overhang)
+test "dragging among labels that want the same few spots keeps every rule" (
+  crowd: TiedCrowd,
+  gap: SmallGap,
+  anchor: Anchor,
+  pointer: Target,
+  before: SmallOverhang,
+  after: SmallOverhang,
+) {
+  labels = crowd.map(((spot, size, importance)) => Label { target: spot * 26, size, importance })
+  check_drags(labels, Rail { length: 80, gap, anchor }, pointer, Overhang { before, after })
+}
+
+test "dragging among huge labels is exact" (
+  crowd: HugeCrowd,
+  gap: SmallGap,
+  anchor: Anchor,
+  pointer: Position,
+  overhang: Overhang,
+) {
+  rail = Rail { length: limit, gap: gap * (limit / 100), anchor }
+  check_drags(huge_labels(crowd), rail, pointer, overhang)
+}
+
+// Drags each label to the pointer and to its own target, with and without the overhang.
+fn check_drags(labels: [Label], rail: Rail, pointer: Position, overhang: Overhang) {
+  question = Question { labels, rail, held: none }
+  for dragged, label in labels {
+    for allowed in [Overhang {}, overhang] {
+      layout = labelrail.spread_dragged(labels, rail, dragged, pointer, allowed)
+      Selecting { question, selected: [dragged], overhang: allowed, pointer }.check_layout(layout)
+      if label.size > rail.length { expect layout == labelrail.spread(labels, rail) }
+      expect labelrail.spread_dragged(labels, rail, dragged, label.target, allowed)
+        == labelrail.spread_selected(labels, rail, [dragged], allowed)
+
+      // Moving its target to the pointer gives the same places, unless that changes the order.
+      var moved = copy labels
+      moved[dragged].target = pointer
+      by_hand = labelrail.spread_selected(moved, rail, [dragged], allowed)
+      expect layout.dropped == by_hand.dropped
+      if layout.placed.map(each => each.index) == by_hand.placed.map(each => each.index) {
+        expect layout.placed.map(each => each.start) == by_hand.placed.map(each => each.start)
+      }
+    }
+  }
+}
+
+// With a pointer, the one selected label is being dragged.
+data Selecting {
+  question: Question,
+  selected: List<Size>,
+  overhang: Overhang,
+  pointer: Position? = none,
+}
+
+fn Selecting.check_layout(self, layout: Layout) {
+  labels = @question.labels
   shown = layout.placed.map(placement => placement.index)
   expect shown == @shown()
   expect layout.dropped == @all_indexes().filter(index => not shown.has(index))
@@ -409,7 +473,14 @@ fn Selecting.check(self) {
     expect placement.connector.from == labels[placement.index].target
     expect placement.connector.to == placement.start + @question.anchor_offset(placement.index)
   }
+}
 
+fn Selecting.check(self) {
+  (labels, rail) = (@question.labels, @question.rail)
+  layout = labelrail.spread_selected(labels, rail, @selected, @overhang)
+  @check_layout(layout)
+
+  shown = layout.placed.map(placement => placement.index)
   plain = labelrail.spread(labels, rail)
   if @selected.all(index => not plain.dropped.has(index)) {
     expect shown == plain.placed.map(placement => placement.index)
@@ -445,7 +516,8 @@ fn Selecting.starts(self, shown: [Size]) -> List<Int> {
     if not shown.has(index) or fixed.has(index) { continue }
     (earliest, latest) = @free_range(shown, fixed, index)
     expect earliest <= latest
-    fixed[index] = @question.wanted_start(index).clamp(earliest, latest)
+    aim = @pointer else @question.labels[index].target
+    fixed[index] = (aim - @question.anchor_offset(index)).clamp(earliest, latest)
   }
 
   var starts = List<Int>(), from = 0
