@@ -70,6 +70,10 @@ fn main() {
     }
   }
 
+  // The last label pushes all of the others ahead of it, until the first reaches the rail's start.
+  pushed = labelrail.spread_dragged(alike, rail, count - 1, -rail.length)
+  check_block("dragged block", pushed, 0, 500_001)
+
   var rng = random.new(1)
   var scattered = List.filled_by(count, _ => Label {
     target: rng.below(rail.length),
@@ -81,6 +85,7 @@ fn main() {
 
   scattered[0] = Label { target: 500_000_999_999, size: 1_999_999 }
   check("held", labelrail.spread_around(scattered, rail, 0), count / 2)
+  check("dragged", labelrail.spread_dragged(scattered, rail, 0, rail.length), count / 2)
 
   var shuffled = copy forward
   rng.shuffle(edit shuffled)
