@@ -194,7 +194,7 @@ pub fn spread_selected(
   claim terminates
   claim are_spaced(labels, rail, result.placed, -overhang.before, rail.length + overhang.after)
   claim selected_are_on_rail(rail, result.placed, selected)
-  claim selected_are_nearest(labels, rail, result.placed, selected, overhang)
+  claim selected_are_nearest(labels, rail, result.placed, selected, 0, overhang)
   claim overhangs_are_packed(rail, result.placed, selected)
   claim overhang_only_if_forced(rail, result.placed, selected, overhang)
   claim rest_move_least(labels, rail, result.placed, selected)
@@ -252,6 +252,8 @@ pub fn spread_dragged(
   overhang: Overhang = Overhang {},
 ) -> Layout {
   require dragged < labels.size
+  claim never panics
+  claim terminates
 
   choice = choose(labels, rail, [dragged], rail.length + rail.gap)
   pull = pointer - labels[dragged].target

@@ -1,4 +1,4 @@
-// Why each selected label is as near its target as it can be. If it's short of its target, it's
+// Why each selected label is as near its aim as it can be. If it's short of its aim, it's
 // packed against a label that can't move that way: an earlier choice, or one that's at its limit.
 
 part of labelrail
@@ -18,18 +18,19 @@ spec fn is_stopped(
   labels: [Label],
   rail: Rail,
   turns: Turns,
+  pull: Int,
   overhang: Overhang,
   placed: [Placement],
   at: Int,
 ) -> Bool {
   each = placed.get(at) else return false
-  movement = movement_of(labels, rail, each)
-  (movement >= 0 or any other in at..placed.size {
+  excess = movement_of(labels, rail, each) - pull
+  (excess >= 0 or any other in at..placed.size {
     are_tight(rail, placed, at, other)
       and (is_at_end(rail, turns, overhang, placed[other])
         or (other != at and turns.of(placed[other]) <= turns.of(each)))
   })
-    and (movement <= 0 or any other in 0..=at {
+    and (excess <= 0 or any other in 0..=at {
       are_tight(rail, placed, other, at)
         and (is_at_start(turns, overhang, placed[other])
           or (other != at and turns.of(placed[other]) <= turns.of(each)))
@@ -73,6 +74,7 @@ proof fn shift_is_stopped(
   labels: [Label],
   rail: Rail,
   turns: Turns,
+  pull: Int,
   overhang: Overhang,
   placed: [Placement],
   starts: [Int],
@@ -89,7 +91,7 @@ proof fn shift_is_stopped(
     0 <= first <= at <= last < placed.size
   require every shift in shifts { low <= shift <= high }
   require every other, each in placed { wishes[other].turn == turns.of(each) }
-  require shifts[at] - wishes[at].value == movement_of(labels, rail, placed[at])
+  require shifts[at] - wishes[at].value == movement_of(labels, rail, placed[at]) - pull
   require wishes[at].value <= shifts[at]
     or shifts[at] == high
     or pinning.is_stopped_above(wishes, shifts, at)
@@ -98,7 +100,7 @@ proof fn shift_is_stopped(
     or pinning.is_stopped_below(wishes, shifts, at)
   require shifts[first] != low or is_at_start(turns, overhang, placed[first])
   require shifts[last] != high or is_at_end(rail, turns, overhang, placed[last])
-  claim is_stopped(labels, rail, turns, overhang, placed, at)
+  claim is_stopped(labels, rail, turns, pull, overhang, placed, at)
 
   prove every other in at..placed.size {
     if shifts[other] == shifts[at] { are_tight(rail, placed, at, other) }
@@ -138,6 +140,7 @@ proof fn stopped_is_nearest(
   labels: [Label],
   rail: Rail,
   selected: [Size],
+  pull: Int,
   overhang: Overhang,
   turns: Turns,
   placed: [Placement],
@@ -148,10 +151,10 @@ proof fn stopped_is_nearest(
   require turns.last == selected.size,
     every each in placed { turns.of(each) == turn_of(selected, each.index) }
   require every other, each in placed { other == at or each.index != placed[at].index }
-  require is_stopped(labels, rail, turns, overhang, placed, at)
+  require is_stopped(labels, rail, turns, pull, overhang, placed, at)
   require rival.is_allowed(rail, placed, selected, overhang)
   require rival.keeps_choices(placed, selected, turn_of(selected, placed[at].index))
-  claim rival.is_no_nearer(labels, rail, placed[at])
+  claim rival.is_no_nearer(labels, rail, pull, placed[at])
 
   lead = rival.start(placed[at]) - placed[at].start
   prove every other in at..placed.size {
@@ -172,6 +175,7 @@ proof fn stopped_are_nearest(
   labels: [Label],
   rail: Rail,
   selected: [Size],
+  pull: Int,
   overhang: Overhang,
   turns: Turns,
   placed: [Placement],
@@ -180,21 +184,21 @@ proof fn stopped_are_nearest(
   require every at, each in placed {
     each.index < labels.size
       and (not is_selected(selected, each.index)
-        or is_stopped(labels, rail, turns, overhang, placed, at))
+        or is_stopped(labels, rail, turns, pull, overhang, placed, at))
   }
 
-  claim selected_are_nearest(labels, rail, placed, selected, overhang)
+  claim selected_are_nearest(labels, rail, placed, selected, pull, overhang)
 
   prove every rival: Rival {
     every at, each in placed {
       if is_selected(selected, each.index)
           and rival.is_allowed(rail, placed, selected, overhang)
           and rival.keeps_choices(placed, selected, turn_of(selected, each.index)) {
-        rival.is_no_nearer(labels, rail, each)
+        rival.is_no_nearer(labels, rail, pull, each)
       }
     }
   } by {
-    stopped_is_nearest(labels, rail, selected, overhang, turns, placed, rival, at)
+    stopped_is_nearest(labels, rail, selected, pull, overhang, turns, placed, rival, at)
   }
 }
 
@@ -203,14 +207,15 @@ proof fn selected_stay_nearest(
   labels: [Label],
   rail: Rail,
   selected: [Size],
+  pull: Int,
   overhang: Overhang,
   pinned: [Placement],
   placed: [Placement],
 ) {
   require placed.size == pinned.size, follows_draft(selected, pinned, placed)
   require keep_their_gaps(labels, rail, pinned), keep_their_gaps(labels, rail, placed)
-  require selected_are_nearest(labels, rail, pinned, selected, overhang)
-  claim selected_are_nearest(labels, rail, placed, selected, overhang)
+  require selected_are_nearest(labels, rail, pinned, selected, pull, overhang)
+  claim selected_are_nearest(labels, rail, placed, selected, pull, overhang)
 
   prove every rival: Rival {
     if rival.is_allowed(rail, placed, selected, overhang) {

@@ -329,18 +329,19 @@ spec fn Rival.keeps_choices(self, placed: [Placement], selected: [Size], turn: I
   }
 }
 
-// It has this label where we do, or else further from its target.
-spec fn Rival.is_no_nearer(self, labels: [Label], rail: Rail, each: Placement) -> Bool {
-  ideal = target_of(labels, each.index) - anchor_offset(labels, rail, each.index)
+// It has this label where we do, or else further from its aim, which is `pull` past its target.
+spec fn Rival.is_no_nearer(self, labels: [Label], rail: Rail, pull: Int, each: Placement) -> Bool {
+  ideal = target_of(labels, each.index) + pull - anchor_offset(labels, rail, each.index)
   @start(each) == each.start or (@start(each) - ideal).abs() > (each.start - ideal).abs()
 }
 
-// A selected label could only be nearer its target by breaking a rule or moving an earlier choice.
+// A selected label could only be nearer its aim by breaking a rule or moving an earlier choice.
 spec fn selected_are_nearest(
   labels: [Label],
   rail: Rail,
   placed: [Placement],
   selected: [Size],
+  pull: Int,
   overhang: Overhang,
 ) -> Bool {
   every rival: Rival {
@@ -348,7 +349,7 @@ spec fn selected_are_nearest(
       if is_selected(selected, each.index)
           and rival.is_allowed(rail, placed, selected, overhang)
           and rival.keeps_choices(placed, selected, turn_of(selected, each.index)) {
-        rival.is_no_nearer(labels, rail, each)
+        rival.is_no_nearer(labels, rail, pull, each)
       }
     }
   }

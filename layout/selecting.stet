@@ -33,6 +33,11 @@ fn Turns.is_selected(self, index: Size) -> Bool {
   @by_index[index] < @last
 }
 
+// The label's aim has the range of a target.
+spec fn aims_in_range(labels: [Label], index: Int, pull: Int) -> Bool {
+  -1_000_000_000_000 <= target_of(labels, index) + pull <= 1_000_000_000_000
+}
+
 // Like `arrange`, on the whole rail and with a selection. The selected labels aim for `pull` past
 // their targets, which is 0 unless one is being dragged.
 fn arrange_selected(
@@ -47,10 +52,11 @@ fn arrange_selected(
   proved require every index: Size { indexes.count_of(index) <= 1 }
   proved require indexes.sum(index => room_for(labels, rail, index)) <= rail.length + rail.gap
   proved require every index in selected { index < labels.size }
+  proved require every index in selected { aims_in_range(labels, index, pull) }
   claim is_permutation(result.map(each => each.index), indexes)
   claim are_spaced(labels, rail, result, -overhang.before, rail.length + overhang.after)
   claim selected_are_on_rail(rail, result, selected)
-  claim selected_are_nearest(labels, rail, result, selected, overhang)
+  claim selected_are_nearest(labels, rail, result, selected, pull, overhang)
   claim overhangs_are_packed(rail, result, selected)
   claim is_rest_settled(labels, rail, result, selected)
   claim keep_list_order(labels, result, none)
@@ -61,7 +67,7 @@ fn arrange_selected(
   order = in_rail_order(labels, indexes)
   turns = Turns(labels, selected)
   pinned = pin_selected(labels, order, rail, turns, pull, overhang)
-  proof stopped_are_nearest(labels, rail, selected, overhang, turns, pinned)
+  proof stopped_are_nearest(labels, rail, selected, pull, overhang, turns, pinned)
   var placed = List<Placement>()
   for at, pin in pinned {
     // What's placed so far ends at the last selected label, so the next run starts there.
@@ -83,7 +89,7 @@ fn arrange_selected(
   proof last_run_joins(labels, rail, selected, overhang, order, pinned, placed, run)
   proof last_run_is_settled(labels, rail, selected, placed, run)
   placed.append(run)
-  proof selected_stay_nearest(labels, rail, selected, overhang, pinned, placed)
+  proof selected_stay_nearest(labels, rail, selected, pull, overhang, pinned, placed)
   placed
 }
 
@@ -100,6 +106,10 @@ fn pin_selected(
   proved require every index in order { index < labels.size }, turns.by_index.size == labels.size
   proved require every at in 1..order.size { comes_before(labels, order[at - 1], order[at]) }
   proved require order.sum(index => room_for(labels, rail, index)) <= rail.length + rail.gap
+  proved require every index in order {
+    if turns.is_selected(index) { aims_in_range(labels, index, pull) }
+  }
+
   claim result.map(each => each.index) == order
   claim are_spaced(labels, rail, result, -overhang.before, rail.length + overhang.after)
   claim every each in result {
@@ -107,14 +117,11 @@ fn pin_selected(
   }
 
   claim every at, each in result {
-    if turns.is_selected(each.index) { is_stopped(labels, rail, turns, overhang, result, at) }
+    if turns.is_selected(each.index) { is_stopped(labels, rail, turns, pull, overhang, result, at) }
   }
 
   packing = pack(labels, order, rail)
-  wishes = List.filled_by(order.size, at => pinning.Wish {
-    value: packing.wanted[at].value + if turns.is_selected(order[at]) { pull } else { 0 },
-    turn: turns.by_index[order[at]],
-  })
+  wishes = wishes_of(order, packing.wanted, turns, pull)
 
   // The labels can shift past an end until the overhang is used up, or a selected one gets there.
   var low = -overhang.before, high = rail.length + rail.gap + overhang.after - packing.size
@@ -156,15 +163,38 @@ fn pin_selected(
   }
 
   prove every at, each in pinned {
-    if turns.is_selected(each.index) { is_stopped(labels, rail, turns, overhang, pinned, at) }
+    if turns.is_selected(each.index) { is_stopped(labels, rail, turns, pull, overhang, pinned, at) }
   } by {
     shift_is_stopped(
-      labels, rail, turns, overhang, pinned, packing.starts, wishes, shifts, low, high, lowest, at,
-      highest,
+      labels, rail, turns, pull, overhang, pinned, packing.starts, wishes, shifts, low, high,
+      lowest, at, highest,
     )
   }
 
   pinned
+}
+
+// The shift that each label wants, with the pull added for a selected one.
+fn wishes_of(
+  order: [Size],
+  wanted: [pooling.Point],
+  turns: Turns,
+  pull: Int,
+) -> List<pinning.Wish> {
+  proved require wanted.size == order.size, every index in order { index < turns.by_index.size }
+  proved require every at, index in order {
+    if turns.is_selected(index) { (wanted[at].value + pull).abs() <= pooling.max_value }
+  }
+
+  claim result.size == order.size and every at, wish in result {
+    wish.turn == turns.by_index[order[at]]
+      and (wish.turn >= turns.last or wish.value == wanted[at].value + pull)
+  }
+
+  List.filled_by(order.size, at => pinning.Wish {
+    value: wanted[at].value + if turns.is_selected(order[at]) { pull } else { 0 },
+    turn: turns.by_index[order[at]],
+  })
 }
 
 // Settles a run of unselected labels between two selected ones, where none stands for the rail's
