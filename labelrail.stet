@@ -217,27 +217,8 @@ pub fn spread_selected(
   spec chosen = choice
   placed = arrange_selected(labels, choice.kept, rail, selected, 0, overhang)
 
-  prove every index in chosen.dropped {
-    placed.sum(each => room_ahead(labels, rail, selected, each.index, index))
-      == chosen.kept.sum(each => room_ahead(labels, rail, selected, each, index))
-  } by {
-    same_room_ahead(labels, rail, selected, chosen.kept, placed, index)
-  }
-
-  proof permutation_sum(
-    placed.map(each => each.index),
-    chosen.kept,
-    index => room_for(labels, rail, index),
-  )
-  proof spaced_labels_never_collide(
-    labels,
-    rail,
-    placed,
-    -overhang.before,
-    rail.length + overhang.after,
-  )
-  proof packed_overhang_is_forced(rail, placed, selected, overhang)
-  proof unbeaten_rest_move_least(labels, rail, placed, selected)
+  proof placing_keeps_the_room(labels, rail, selected, chosen.kept, placed)
+  proof selection_is_tidy(labels, rail, placed, selected, overhang)
   Layout { placed, dropped: choice.dropped.sorted() }
 }
 
@@ -254,11 +235,41 @@ pub fn spread_dragged(
   require dragged < labels.size
   claim never panics
   claim terminates
+  claim is_nearest_pointer(rail, result.placed, dragged, pointer, overhang)
+  claim result.dropped.has(dragged) == (labels[dragged].size > rail.length)
+
+  // The rest are the rules of selecting, and go by the labels' real targets.
+  claim are_spaced(labels, rail, result.placed, -overhang.before, rail.length + overhang.after)
+  claim selected_are_on_rail(rail, result.placed, [dragged])
+  claim overhangs_are_packed(rail, result.placed, [dragged])
+  claim overhang_only_if_forced(rail, result.placed, [dragged], overhang)
+  claim rest_move_least(labels, rail, result.placed, [dragged])
+  claim keep_list_order(labels, result.placed, none)
+  claim nothing_collides(result.placed)
+  claim accounts_for_all(labels, result)
+  claim result.dropped.is_sorted()
+  claim every index in result.dropped {
+    is_crowded_out(labels, rail, [dragged], result.placed, index, rail.length)
+  }
+
+  claim result.placed.sum(each => room_for(labels, rail, each.index)) <= rail.length + rail.gap
+  claim result.dropped.is_empty() == all_fit(labels, rail)
+  claim drops_only_if_forced(labels, rail, result, none)
+
+  proof no_layout_needs_less_room(labels, rail)
+  proof room_adds_up(labels, rail, labels.size)
 
   choice = choose(labels, rail, [dragged], rail.length + rail.gap)
+  spec chosen = choice
   pull = pointer - labels[dragged].target
   placed = arrange_selected(labels, choice.kept, rail, [dragged], pull, overhang)
-  Layout { placed, dropped: choice.dropped.sorted() }
+
+  proof placing_keeps_the_room(labels, rail, [dragged], chosen.kept, placed)
+  proof selection_is_tidy(labels, rail, placed, [dragged], overhang)
+  proof aim_is_the_pointer(labels, rail, placed, dragged, pointer, overhang)
+  layout = Layout { placed, dropped: choice.dropped.sorted() }
+  proof only_choice_stays_if_it_fits(labels, rail, dragged, layout)
+  layout
 }
 
 // Selecting labels that the plain layout shows changes neither which are shown nor their order.

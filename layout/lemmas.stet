@@ -21,6 +21,26 @@ proof fn same_room_ahead(
   )
 }
 
+proof fn placing_keeps_the_room(
+  labels: [Label],
+  rail: Rail,
+  selected: [Size],
+  kept: [Size],
+  placed: [Placement],
+) {
+  require is_permutation(placed.map(each => each.index), kept)
+  claim placed.sum(each => room_for(labels, rail, each.index))
+    == kept.sum(index => room_for(labels, rail, index))
+  claim every index: Size {
+    placed.sum(each => room_ahead(labels, rail, selected, each.index, index))
+      == kept.sum(each => room_ahead(labels, rail, selected, each, index))
+  } by {
+    same_room_ahead(labels, rail, selected, kept, placed, index)
+  }
+
+  permutation_sum(placed.map(each => each.index), kept, index => room_for(labels, rail, index))
+}
+
 proof fn spaced_labels_never_collide(
   labels: [Label],
   rail: Rail,

@@ -223,3 +223,21 @@ proof fn selected_stay_nearest(
     }
   }
 }
+
+proof fn aim_is_the_pointer(
+  labels: [Label],
+  rail: Rail,
+  placed: [Placement],
+  dragged: Size,
+  pointer: Int,
+  overhang: Overhang,
+) {
+  spec pull = pointer - target_of(labels, dragged)
+
+  require every each in placed { is_true_to_label(labels, rail, each) }
+  require selected_are_nearest(labels, rail, placed, [dragged], pull, overhang)
+
+  claim is_nearest_pointer(rail, placed, dragged, pointer, overhang)
+
+  prove turn_of([dragged], dragged) == 0
+}

@@ -283,3 +283,23 @@ proof fn rival_overhangs_as_far(
     tight_labels_push(rail, placed, rival, from, to, pin, at)
   }
 }
+
+// Turns what `arrange_selected` claims into the terms that selecting and dragging both promise.
+proof fn selection_is_tidy(
+  labels: [Label],
+  rail: Rail,
+  placed: [Placement],
+  selected: [Size],
+  overhang: Overhang,
+) {
+  require are_spaced(labels, rail, placed, -overhang.before, rail.length + overhang.after)
+  require overhangs_are_packed(rail, placed, selected), selected_are_on_rail(rail, placed, selected)
+  require is_rest_settled(labels, rail, placed, selected)
+  claim nothing_collides(placed)
+  claim overhang_only_if_forced(rail, placed, selected, overhang)
+  claim rest_move_least(labels, rail, placed, selected)
+
+  spaced_labels_never_collide(labels, rail, placed, -overhang.before, rail.length + overhang.after)
+  packed_overhang_is_forced(rail, placed, selected, overhang)
+  unbeaten_rest_move_least(labels, rail, placed, selected)
+}

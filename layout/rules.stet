@@ -355,6 +355,24 @@ spec fn selected_are_nearest(
   }
 }
 
+// Any other place for the dragged label breaks a rule, or has its anchor further from the pointer.
+spec fn is_nearest_pointer(
+  rail: Rail,
+  placed: [Placement],
+  dragged: Size,
+  pointer: Int,
+  overhang: Overhang,
+) -> Bool {
+  every rival: Rival {
+    every each in placed {
+      if each.index == dragged and rival.is_allowed(rail, placed, [dragged], overhang) {
+        (miss, lead) = (each.connector.to - pointer, rival.start(each) - each.start)
+        lead == 0 or (miss + lead).abs() > miss.abs()
+      }
+    }
+  }
+}
+
 // The labels in first..=last are exactly the gap apart.
 spec fn are_tight(rail: Rail, placed: [Placement], first: Int, last: Int) -> Bool {
   0 <= first <= last < placed.size
