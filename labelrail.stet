@@ -311,6 +311,39 @@ pub proof fn selecting_nothing_is_plain(labels: [Label], rail: Rail, overhang: O
     == settle(labels, in_rail_order(labels, choice.kept), rail, whole)
 }
 
+// Dragging a label to its own target gives exactly the layout that selecting it alone does.
+pub proof fn dragging_to_target_is_selecting(
+  labels: [Label],
+  rail: Rail,
+  dragged: Size,
+  overhang: Overhang,
+) {
+  require dragged < labels.size
+  claim spread_dragged(labels, rail, dragged, labels[dragged].target, overhang)
+    == spread_selected(labels, rail, [dragged], overhang)
+}
+
+// Wherever the pointer goes, a drag shows the labels that selecting does, in the same order. So
+// none vanishes or changes places along the way.
+pub proof fn dragging_shows_what_selecting_does(
+  labels: [Label],
+  rail: Rail,
+  dragged: Size,
+  pointer: Position,
+  overhang: Overhang,
+) {
+  require dragged < labels.size
+  claim shown_in(spread_dragged(labels, rail, dragged, pointer, overhang))
+    == shown_in(spread_selected(labels, rail, [dragged], overhang))
+
+  kept = choose(labels, rail, [dragged], rail.length + rail.gap).kept
+  dragging = shown_in(spread_dragged(labels, rail, dragged, pointer, overhang))
+  selecting = shown_in(spread_selected(labels, rail, [dragged], overhang))
+  prove is_permutation(dragging, kept)
+  prove is_permutation(selecting, kept)
+  same_members_sorted(dragging, selecting, (a, b) => comes_before(labels, a, b))
+}
+
 fn indexes_of(labels: [Label]) -> List<Size> {
   claim result.size == labels.size and every at in 0..result.size { result[at] == at }
   claim every index: Size {
