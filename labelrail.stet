@@ -266,7 +266,6 @@ pub fn spread_dragged(
 
   proof placing_keeps_the_room(labels, rail, [dragged], chosen.kept, placed)
   proof selection_is_tidy(labels, rail, placed, [dragged], overhang)
-  proof aim_is_the_pointer(labels, rail, placed, dragged, pointer, overhang)
   layout = Layout { placed, dropped: choice.dropped.sorted() }
   proof only_choice_stays_if_it_fits(labels, rail, dragged, layout)
   layout

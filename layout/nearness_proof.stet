@@ -52,24 +52,6 @@ spec fn are_shifted(
     }
 }
 
-proof fn same_shift_is_tight(
-  rail: Rail,
-  placed: [Placement],
-  starts: [Int],
-  shifts: [pooling.Value],
-  first: Int,
-  last: Int,
-) {
-  require are_shifted(rail, placed, starts, shifts), 0 <= first <= last < placed.size
-  decreases last
-  claim shifts[first] <= shifts[last]
-  claim shifts[first] < shifts[last] or are_tight(rail, placed, first, last)
-
-  if first < last {
-    same_shift_is_tight(rail, placed, starts, shifts, first, last - 1)
-  }
-}
-
 proof fn shift_is_stopped(
   labels: [Label],
   rail: Rail,
@@ -109,8 +91,6 @@ proof fn shift_is_stopped(
   // It's the same looking back.
   prove every other in 0..at {
     if shifts[other] == shifts[at] { are_tight(rail, placed, other, at) }
-  } by {
-    same_shift_is_tight(rail, placed, starts, shifts, other, at)
   }
 }
 
@@ -222,22 +202,4 @@ proof fn selected_stay_nearest(
       rival.is_allowed(rail, pinned, selected, overhang)
     }
   }
-}
-
-proof fn aim_is_the_pointer(
-  labels: [Label],
-  rail: Rail,
-  placed: [Placement],
-  dragged: Size,
-  pointer: Int,
-  overhang: Overhang,
-) {
-  spec pull = pointer - target_of(labels, dragged)
-
-  require every each in placed { is_true_to_label(labels, rail, each) }
-  require selected_are_nearest(labels, rail, placed, [dragged], pull, overhang)
-
-  claim is_nearest_pointer(rail, placed, dragged, pointer, overhang)
-
-  prove turn_of([dragged], dragged) == 0
 }

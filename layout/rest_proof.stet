@@ -140,7 +140,6 @@ proof fn run_keeps_rest_settled(
   } by {
     rival_is_fair_to_prefix(rail, selected, placed, run + pins, rival)
     run_beats_rival(labels, rail, selected, placed, run, pins, rival)
-    prove every each in pins { rival.start(each) == rival.parts * each.start }
   }
 }
 
@@ -299,7 +298,6 @@ proof fn selection_is_tidy(
   claim overhang_only_if_forced(rail, placed, selected, overhang)
   claim rest_move_least(labels, rail, placed, selected)
 
-  spaced_labels_never_collide(labels, rail, placed, -overhang.before, rail.length + overhang.after)
   packed_overhang_is_forced(rail, placed, selected, overhang)
   unbeaten_rest_move_least(labels, rail, placed, selected)
 }

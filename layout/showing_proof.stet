@@ -128,11 +128,4 @@ proof fn both_show_the_same(
 proof fn only_choice_stays_if_it_fits(labels: [Label], rail: Rail, index: Size, layout: Layout) {
   require index < labels.size, is_chosen(labels, rail, [index], layout)
   claim layout.dropped.has(index) == (size_of(labels, index) > rail.length)
-
-  prove mentions(layout, index) == 1
-  prove layout.placed.sum(each => room_ahead(labels, rail, [index], each.index, index)) == 0
-
-  if not layout.dropped.has(index) {
-    some_need_less_room(labels, rail, [index], [], shown_in(layout), index)
-  }
 }
