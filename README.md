@@ -36,6 +36,13 @@ fn main() {
   // Hold Pears exactly on its target, unless that would hang it off the rail.
   held = labelrail.spread_around(labels, rail, 1) catch _ { layout }
   Console.print("with Pears held: {held.placed.map(each => each.start)}")
+
+  // Drag Figs to the pointer at 68. Call this again each time that the pointer moves.
+  dragged = labelrail.spread_dragged(labels, rail, 3, 68)
+  Console.print("with Figs dragged: {dragged.placed.map(each => each.start)}")
+  if dragged.placed.first_where(each => each.index == 3) is some(figs) {
+    Console.print("its line: {figs.connector.from} to {figs.connector.to}")
+  }
 }
 ```
 ```text
@@ -46,36 +53,42 @@ Figs: no room
 with Pears and Apples selected: [14, 36, 60]
 with an overhang: [30, 52, 74]
 with Pears held: [14, 36, 60]
+with Figs dragged: [4, 26, 48]
+its line: 50 to 68
 ```
 
 demo/main.stet draws a whole line chart as an SVG. Build it with `stet build demo/main.stet -o tmp/chart`, and run `tmp/chart > tmp/chart.svg`, or `tmp/chart Grapes Limes > tmp/chart.svg` to select any number of names.
 
-## Select or hold?
+## Select, hold or drag?
 **Select** when a reader hovers over a line, clicks a note or picks several to compare. It never refuses, and as long as the selected labels were showing, no label vanishes or changes places. In return, a selected label may stop short of its target. For notes in a margin, allow an overhang, so that the selected note can sit level with its line while others slide out of view.
 
 **Hold** when one label has to be exactly on its target, even if others are dropped for it, and you'd rather have a failure than have it anywhere else.
+
+**Drag** when a reader moves a label to see what lies beneath it. Leave its target as it is, and pass the pointer's position, so that its connector still shows which line it names. It pushes the other labels along and never passes one, so no connectors cross. It stops short of the pointer when those ahead of it run out of room, and an overhang lets it go further.
 
 ## The calls
 | Call | What it does |
 |-|-|
 | `spread(labels, rail)` | Lays out labels that come in any order. |
 | `spread_selected(labels, rail, selected, overhang)` | Does the same, but favors the labels whose indexes are in `selected`, first choice first. `overhang` can be left out. |
+| `spread_dragged(labels, rail, dragged, pointer, overhang)` | Is like selecting `labels[dragged]` alone, but brings its anchor as near `pointer` as it can. `overhang` can be left out. |
 | `spread_around(labels, rail, held)` | Lays them out with `labels[held]` exactly at its target. It fails with `HeldOffRail` if that label would hang off the rail there. |
 
 | Type | Its fields |
 |-|-|
 | `Label` | `target`, which may be off the rail; `size`; and `importance` (1 unless given), which is both the weight of its squared movement and its rank when there's no room. |
 | `Rail` | `length`, counted from 0; `gap` (0 unless given), kept between labels but not at the ends; and `anchor`, the point of a label that wants to be at its target. That's `:center` unless given, or `:start` for notes that begin level with their line. |
-| `Overhang` | `before` the rail's start and `after` its end (each 0 unless given): how far past it an unselected label may reach. |
+| `Overhang` | `before` the rail's start and `after` its end (each 0 unless given): how far past it a label may reach, if it isn't selected or dragged. |
 | `Layout` | `placed`, in order along the rail; and `dropped`, the other labels' indexes, lowest first. |
 | `Placement` | The label's `index` in your list, its `start` and `end`, and its `connector`. |
 | `Connector` | `from` the target `to` the label's anchor, both along the rail. You choose how far apart to draw them across it. |
 
 - **Numbers are whole,** in any unit. For finer positions than pixels, use a smaller unit, such as 1/64 of a pixel. The center of an odd size is rounded down, to `size / 2` from the label's start.
-- **Ranges.** Targets go from -10^12 to 10^12, sizes, lengths, gaps and overhangs from 0 to 10^12, and importances from 1 to 10^10. A number outside its range panics, as does a held or selected index that isn't in the list. Test outside data with `Position.of(n)`, `Length.of(n)` and `Importance.of(n)`, which return none for those.
+- **Ranges.** Targets and the pointer go from -10^12 to 10^12, sizes, lengths, gaps and overhangs from 0 to 10^12, and importances from 1 to 10^10. A number outside its range panics, as does a held, selected or dragged index that isn't in the list. Test outside data with `Position.of(n)`, `Length.of(n)` and `Importance.of(n)`, which return none for those.
 - **Ties** go by your list. Labels with the same target keep its order, except that a held one changes places with as few of them as it takes to save a label from being dropped. Of two equally important labels, the later one is dropped. Of two layouts that move the labels equally, you get the one further along the rail, so a half is rounded up.
 - **Dropping.** Room is given out from the most important label down, so a small label can stay when a larger, more important one can't fit. Only a label with the same target can go on either side of a held one, so each side has only its own room, and a hold can drop a label that `spread` would show.
 - **Selecting.** The selected labels get their room first, in the order selected, and one that doesn't fit is dropped and has no further effect. Overhangs add no room. A label named twice counts where it's first named. Each selected label stays on the rail, and goes as near its target as the earlier ones and the room for the others allow, whatever its importance. The rest settle between them, and pass an end only if they don't fit between it and the nearest selected label.
+- **Dragging.** The dragged label gets its room first, and stays on the rail even if the pointer leaves it. If it's longer than the rail, it's dropped and you get the plain layout. The order of the labels goes by their real targets, and nothing is remembered between calls.
 - **Time** grows as n log n, however many labels are selected. A million labels take about a second.
 
 ## What's proved
@@ -105,8 +118,15 @@ For `spread_selected`:
 - Of the placings that leave the selected labels where they are and pass neither end any further, none has less weighted squared movement. Ties and rounding are as for `spread`.
 - Every label is either placed or dropped, once, and `dropped` is sorted. A call always ends, and doesn't panic if the selected indexes are in the list and memory lasts.
 
-The placings that are compared have the same labels in the same order.
+For `spread_dragged`:
+- The dragged label is dropped exactly when it's longer than the rail. Otherwise it lies on the rail, and its connector runs from its real target to its anchor.
+- Any other place for it has its anchor further from the pointer, hangs it off the rail, or leaves the others no room to keep their order and gaps within the overhangs.
+- Dragging a label to its own target gives exactly the layout that selecting it alone does. Dragging it anywhere else shows the same labels in the same order.
+- What's said above of sizes, order, gaps, connectors, dropping, overhangs and the other labels' movement holds too, with the dragged label as the only selected one.
+- Every label is either placed or dropped, once, and `dropped` is sorted. A call always ends, and doesn't panic if `dragged` is in the list and memory lasts.
 
-**Checked as your program runs,** unless it proves them: that the numbers you give are in their ranges, and that each held or selected index is in the list. Either mistake panics in your code, before the package starts.
+For both selecting and dragging, the placings that are compared have the same labels in the same order.
 
-**Only tested:** that no swap among labels with the same target would save one from being dropped by a hold if they're all one size, that leaving a dropped label out of the selection gives the same layout, that a million labels can be laid out, that `stet add` warns of no panics, the defaults, the example above, the failure's message and the demo. The times were measured, and aren't proved. The tests also compare layouts of up to nine labels with brute-force searches, with and without a selection, including at the limits of the numbers.
+**Checked as your program runs,** unless it proves them: that the numbers you give are in their ranges, and that each held, selected or dragged index is in the list. Either mistake panics in your code, before the package starts.
+
+**Only tested:** that no swap among labels with the same target would save one from being dropped by a hold if they're all one size, that leaving a dropped label out of the selection gives the same layout, that dragging a label that's longer than the rail gives the plain layout, that a million labels can be laid out, that `stet add` warns of no panics, the defaults, the example above, the failure's message and the demo. The times were measured, and aren't proved. The tests also compare layouts of up to nine labels with brute-force searches, with and without a selection or a drag, including at the limits of the numbers.

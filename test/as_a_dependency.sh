@@ -23,16 +23,21 @@ readme_block text > expected.txt
 stet run src/main.stet > printed.txt
 diff expected.txt printed.txt
 
-# Selecting an index that isn't in the list is the caller's mistake, and panics.
-cat > src/main.stet <<'END'
+# An index that isn't in the list is the caller's mistake, and panics.
+check_bad_index() {
+  cat > src/main.stet <<END
 import charts/labelrail { Label, Rail }
 
 fn main() {
   labels = [Label { target: 5, size: 2 }]
-  layout = labelrail.spread_selected(labels, Rail { length: 10 }, [0, Env.args().size])
+  layout = labelrail.$1
   Console.print("placed {layout.placed.size}")
 }
 END
-test "$(stet run src/main.stet)" = "placed 1"
-if stet run src/main.stet -- one > printed.txt 2>&1; then exit 1; fi
-grep 'Requires at src/main.stet' printed.txt
+  test "$(stet run src/main.stet)" = "placed 1"
+  if stet run src/main.stet -- one > printed.txt 2>&1; then exit 1; fi
+  grep 'Requires at src/main.stet' printed.txt
+}
+
+check_bad_index 'spread_selected(labels, Rail { length: 10 }, [0, Env.args().size])'
+check_bad_index 'spread_dragged(labels, Rail { length: 10 }, Env.args().size, 7)'
