@@ -94,38 +94,38 @@ demo/main.stet draws a whole line chart as an SVG. Build it with `stet build dem
 ## What's proved
 These hold for every input. They rely on the standard library doing what it says. labelrail.stet has the claims, and layout/rules.stet defines their terms.
 
-For `spread` and `spread_around`:
-- Placed labels have their own sizes, lie on the rail, come in the order of their targets and are at least the gap apart.
-- Labels with the same target keep the order of your list. Only a held one may leave it, and only to pass a label that it has to pass for the placed labels to fit.
-- Each connector runs from its label's target to its anchor, and no two cross.
-- No other such placing of the same labels in the same order, in whole units, has less weighted squared movement. One that has just as little has no label further along the rail, so each placed label has only one right position.
-- Any placing in fractions of a unit can be brought within half a unit of this one at no extra cost, so only rounding separates it from the exact best. Movement is measured at the anchor, so this doesn't count the half unit by which the center of an odd size was already rounded.
-- The held label is placed exactly at its target. The call fails exactly when it would hang off the rail, and the failure names it.
-- Nothing is dropped if there's any way to show every label on the rail and the gap apart, in the order of their targets and then of your list (which a held label may leave). For `spread`, that's exactly when their sizes and the gaps between them fit in the rail. For `spread_around`, it's exactly when those on each side of the held label, with one gap each, fit between it and that end, with the held label in some place among those that share its target.
-- A label is dropped only if it can't fit with the placed labels that outrank it and any held label, whichever of those places that one takes.
-- Every label is either placed or dropped, once, and `dropped` is sorted.
-- A call always ends, and doesn't panic if `held` is in the list and memory lasts. That covers the indexes and sums that the package still tests as it runs, so none of those tests can fail.
+Two limits apply to them all:
+- **"Nearest" and "least" are for the labels that are shown, in the order shown.** Nothing is proved about what a swap might gain, in movement or in room, even between labels with the same target. The exception is a held label, which is tried in every place among those that share its target before a label is dropped.
+- **The center of an odd size is rounded down first,** and distances are measured from there. That half unit isn't counted as movement.
 
-With a held label, the placings that are compared hold it too. Those that are compared for movement have the same order as yours. Those that are compared for dropping keep the list's order for labels with the same target, apart from the held one. So nothing is proved about what other swaps might save.
+For all four calls:
+- Placed labels have their own sizes, come in the order of their targets and are at least the gap apart. Those with the same target keep the order of your list, apart from a held one.
+- Each connector runs from its label's target to its anchor, and no two cross.
+- Every label is either placed or dropped, once, and `dropped` is sorted.
+- A call always ends, and doesn't panic if the indexes that you give are in the list and memory lasts.
+
+For `spread` and `spread_around`:
+- Placed labels lie on the rail.
+- No other placing in whole units has less weighted squared movement, with any held label left where it is. Of those that tie, you get the one furthest along the rail.
+- Only rounding separates that from the exact best: each label is within half a unit of where it would be if fractions were allowed.
+- Nothing is dropped if there's any way to show every label. For `spread`, that's exactly when their sizes and the gaps between them fit in the rail. For `spread_around`, it's exactly when those on each side of the held label, with one gap each, fit between it and that end.
+- A label is dropped only if it can't fit with any held label and the placed ones that outrank it. Those are the more important ones, and the equally important ones that are earlier in your list.
+- The held label is placed exactly at its target. The call fails exactly when it would hang off the rail, and the failure names it.
+- The held label passes one that shares its target only if the placed labels wouldn't fit otherwise.
 
 For `spread_selected`:
-- Placed labels have their own sizes, come in the order of their targets and then of your list, and are at least the gap apart. Each connector runs from its label's target to its anchor, and no two cross.
-- Selected labels lie on the rail, and the rest within the overhangs.
+- Selected labels that are placed lie on the rail, and the rest lie within the overhangs.
 - If `spread` shows every selected label, the same labels are shown in the same order. An empty selection gives exactly the layout of `spread`.
 - The placed labels would fit on the rail with no overhang. A label is dropped only if it can't fit there with the placed ones that get their room before it, so nothing is dropped if they all fit.
-- Any other place for a selected label is further from its target, breaks one of the first two rules, or moves a label that was selected before it.
+- Each selected label is as near its target as the order, the gaps, the rail and the overhangs allow, without moving one that was selected before it.
 - Labels that pass an end are packed against a selected one, exactly the gap apart. None could hang off any less without moving a selected label.
-- Of the placings that leave the selected labels where they are and pass neither end any further, none has less weighted squared movement. Ties and rounding are as for `spread`.
-- Every label is either placed or dropped, once, and `dropped` is sorted. A call always ends, and doesn't panic if the selected indexes are in the list and memory lasts.
+- The rest have the least weighted squared movement that they can, without moving a selected label or passing an end any further. Ties and rounding are as for `spread`.
 
 For `spread_dragged`:
-- The dragged label is dropped exactly when it's longer than the rail. Otherwise it lies on the rail, and its connector runs from its real target to its anchor.
-- Any other place for it has its anchor further from the pointer, hangs it off the rail, or leaves the others no room to keep their order and gaps within the overhangs.
+- The dragged label is dropped exactly when it's longer than the rail. Otherwise it lies on the rail, and its connector still starts at its real target.
+- Its anchor is as near the pointer as it can be **without passing another label**, while the others keep their gaps and stay within the overhangs. So it can stop far short of the pointer, and on a full rail with no overhang it doesn't move.
 - Dragging a label to its own target gives exactly the layout that selecting it alone does. Dragging it anywhere else shows the same labels in the same order.
-- What's said above of sizes, order, gaps, connectors, dropping, overhangs and the other labels' movement holds too, with the dragged label as the only selected one.
-- Every label is either placed or dropped, once, and `dropped` is sorted. A call always ends, and doesn't panic if `dragged` is in the list and memory lasts.
-
-For both selecting and dragging, the placings that are compared have the same labels in the same order.
+- The other labels are dropped, overhang and move by the rules of `spread_selected`, with the dragged label as the only selected one.
 
 **Checked as your program runs,** unless it proves them: that the numbers you give are in their ranges, and that each held, selected or dragged index is in the list. Either mistake panics in your code, before the package starts.
 
