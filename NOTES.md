@@ -14,6 +14,7 @@
 7. If the plain layout shows every label that I select, selecting shows exactly the same labels, in the same order.
 8. The label that I drag is as near the pointer as it can be, and its connector still starts at its real target. In the other rules it counts as the only selected label, which aims for the pointer in place of its target.
 9. Dragging a label to its own target gives exactly the layout that selecting it alone does.
+10. If my program must not panic, I can release it with any of the four calls, so long as it shows that its numbers are in range and its indexes are in its list. An index that I haven't checked stops the release, at my own line.
 
 ## Other rules
 - A label of size 0 is allowed, and still keeps the gap from its neighbors.

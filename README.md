@@ -127,6 +127,6 @@ For `spread_dragged`:
 - Dragging a label to its own target gives exactly the layout that selecting it alone does. Dragging it anywhere else shows the same labels in the same order.
 - The other labels are dropped, overhang and move by the rules of `spread_selected`, with the dragged label as the only selected one.
 
-**Checked as your program runs,** unless it proves them: that the numbers you give are in their ranges, and that each held, selected or dragged index is in the list. Either mistake panics in your code, before the package starts.
+**Checked as your program runs,** unless it proves them: that the numbers you give are in their ranges, and that each held, selected or dragged index is in the list. Either mistake panics in your code, before the package starts. A program that says `must not panic` can be released with any of the four calls once it shows both, as with `Position.of(n)` and `if index < labels.size` or `if selected.all(index => index < labels.size)`. Otherwise its release is refused at its own line.
 
-**Only tested:** that no swap among labels with the same target would save one from being dropped by a hold if they're all one size, that leaving a dropped label out of the selection gives the same layout, that dragging a label that's longer than the rail gives the plain layout, that a million labels can be laid out, that `stet add` warns of no panics, the defaults, the example above, the failure's message and the demo. The times were measured, and aren't proved. The tests also compare layouts of up to nine labels with brute-force searches, with and without a selection or a drag, including at the limits of the numbers.
+**Only tested:** that no swap among labels with the same target would save one from being dropped by a hold if they're all one size, that leaving a dropped label out of the selection gives the same layout, that dragging a label that's longer than the rail gives the plain layout, that a million labels can be laid out, that `stet add` warns of no panics, that a program that must not panic can be released, the defaults, the example above, the failure's message and the demo. The times were measured, and aren't proved. The tests also compare layouts of up to nine labels with brute-force searches, with and without a selection or a drag, including at the limits of the numbers.

@@ -33,6 +33,10 @@ fn Turns.is_selected(self, index: Size) -> Bool {
   @by_index[index] < @last
 }
 
+// Claims use this in place of `is_selected`, whose index has a guard. A claim that calls that only
+// holds if it returns, which is no use to a program that has to prove that nothing here panics.
+spec fn Turns.selects(self, index: Int) -> Bool { (@by_index.get(index) else @last) < @last }
+
 // The label's aim has the range of a target.
 spec fn aims_in_range(labels: [Label], index: Int, pull: Int) -> Bool {
   -1_000_000_000_000 <= target_of(labels, index) + pull <= 1_000_000_000_000
@@ -107,17 +111,17 @@ fn pin_selected(
   proved require every at in 1..order.size { comes_before(labels, order[at - 1], order[at]) }
   proved require order.sum(index => room_for(labels, rail, index)) <= rail.length + rail.gap
   proved require every index in order {
-    if turns.is_selected(index) { aims_in_range(labels, index, pull) }
+    if turns.selects(index) { aims_in_range(labels, index, pull) }
   }
 
   claim result.map(each => each.index) == order
   claim are_spaced(labels, rail, result, -overhang.before, rail.length + overhang.after)
   claim every each in result {
-    if turns.is_selected(each.index) { 0 <= each.start and each.end <= rail.length }
+    if turns.selects(each.index) { 0 <= each.start and each.end <= rail.length }
   }
 
   claim every at, each in result {
-    if turns.is_selected(each.index) { is_stopped(labels, rail, turns, pull, overhang, result, at) }
+    if turns.selects(each.index) { is_stopped(labels, rail, turns, pull, overhang, result, at) }
   }
 
   packing = pack(labels, order, rail)
@@ -140,7 +144,7 @@ fn pin_selected(
   }
 
   prove every at, index in order {
-    if turns.is_selected(index) {
+    if turns.selects(index) {
       0 <= packing.starts[at] + low
         and packing.starts[at] + high + size_of(labels, index) <= rail.length
     }
@@ -153,17 +157,17 @@ fn pin_selected(
   spec lowest = if low == -overhang.before {
     0
   } else {
-    order.find_where(index => turns.is_selected(index)) else 0
+    order.find_where(index => turns.selects(index)) else 0
   }
 
   spec highest = if high == rail.length + rail.gap + overhang.after - packing.size {
     order.size - 1
   } else {
-    order.find_last_where(index => turns.is_selected(index)) else 0
+    order.find_last_where(index => turns.selects(index)) else 0
   }
 
   prove every at, each in pinned {
-    if turns.is_selected(each.index) { is_stopped(labels, rail, turns, pull, overhang, pinned, at) }
+    if turns.selects(each.index) { is_stopped(labels, rail, turns, pull, overhang, pinned, at) }
   } by {
     shift_is_stopped(
       labels, rail, turns, pull, overhang, pinned, packing.starts, wishes, shifts, low, high,
@@ -183,7 +187,7 @@ fn wishes_of(
 ) -> List<pinning.Wish> {
   proved require wanted.size == order.size, every index in order { index < turns.by_index.size }
   proved require every at, index in order {
-    if turns.is_selected(index) { (wanted[at].value + pull).abs() <= pooling.max_value }
+    if turns.selects(index) { (wanted[at].value + pull).abs() <= pooling.max_value }
   }
 
   claim result.size == order.size and every at, wish in result {
