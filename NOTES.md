@@ -1,11 +1,10 @@
 # Notes
 
 ## Open questions about the spec
-- **Should a dragged label ever pass another?** The ticket has the pointer stand in for the label's target, but starts its connector at the real one. If the pointer set its place in the order too, dragging it past a neighbor's target would cross their connectors, against rule 1 and SPEC.md. The ticket doesn't name that rule, so it stands, and the label pushes its neighbors ahead of it. On a rail of 200 with a gap of 2, and labels of size 20 at 50, 100 and 150, dragging the first to 120 gives starts of 110, 132 and 154. Passing would give 110, 88 and 140.
-- **May it pass one that shares its target?** That would cross no connectors. For now it doesn't, since a selected label doesn't (rule 7).
+None.
 
 ## Rules that must always hold
-1. My labels come in the order of their targets, so their connectors never cross. That goes for a dragged label too, by its real target.
+1. My labels come in the order of their targets, so their connectors never cross. That goes for a dragged label too, by its real target: it never passes another, however far the pointer goes. Nor does it pass one that shares its target.
 2. No two labels are closer than the gap I asked for. None hangs off the rail, unless I'm selecting and allow an overhang. Even then no selected label does, and no other does further than I allowed or further than it has to, with the selected ones where they are.
 3. My labels move as little as they can: their weighted squared movement is the smallest possible, before rounding. Where two layouts tie, I get the one further along the rail. When I select, each selected label is as near its target as it can be, given those that I selected before it, and the rest then move as little as they can.
 4. The label that I hold is shown, exactly at its target.
@@ -21,7 +20,7 @@
 - An importance of 0 isn't allowed, since such a label would have no best place.
 - A small label may stay when a larger, more important one has to go.
 - An exact hold fails if the label would hang off the rail at its target.
-- Labels with the same target aren't reordered freely, even where another order would move them less or show more. They keep the order of my list. Only a held label leaves it, and only to save a label from being dropped. A selected one never does.
+- Labels with the same target aren't reordered freely, even where another order would move them less or show more. They keep the order of my list. Only a held label leaves it, and only to save a label from being dropped. A selected or dragged one never does.
 - The center of an odd size is rounded down before the layout, and movement is measured from there. So two labels of size 5 with their targets at 50 cover 46 to 56.
 - Selecting never refuses. An empty selection gives exactly the plain layout, whatever the overhangs, and a label named twice counts where it's first named. An index outside my list panics, as with a hold.
 - Selecting gives out room over the whole rail: to the selected labels in the order selected, and then to the rest by importance. Overhangs add none. A selected label that doesn't fit is dropped, and has no further effect.

@@ -64,7 +64,7 @@ demo/main.stet draws a whole line chart as an SVG. Build it with `stet build dem
 
 **Hold** when one label has to be exactly on its target, even if others are dropped for it, and you'd rather have a failure than have it anywhere else.
 
-**Drag** when a reader moves a label to see what lies beneath it. Leave its target as it is, and pass the pointer's position, so that its connector still shows which line it names. It pushes the other labels along and never passes one, so no connectors cross. It stops short of the pointer when those ahead of it run out of room, and an overhang lets it go further.
+**Drag** when a reader moves a label to see what lies beneath it. Leave its target as it is, and pass the pointer's position, so that its connector still shows which line it names. It pushes the other labels along and never passes one, even one that shares its target, so no connectors cross. It stops short of the pointer when those ahead of it run out of room, and an overhang lets it go further.
 
 ## The calls
 | Call | What it does |

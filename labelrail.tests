@@ -326,7 +326,11 @@ test "a dragged label of odd size has its middle unit on the pointer" {
 
 test "a label that's dragged past its neighbors' targets pushes them, so no connectors cross" {
   expect spread_dragged(three_apart, roomy_rail, 0, 120).starts() == [(0, 110), (1, 132), (2, 154)]
-  expect spread_dragged(three_apart, roomy_rail, 0, 190).starts() == [(0, 136), (1, 158), (2, 180)]
+
+  far = spread_dragged(three_apart, roomy_rail, 0, 190)
+  expect far.starts() == [(0, 136), (1, 158), (2, 180)]
+  expect far.placed[0].connector == Connector { from: 50, to: 146 }
+
   expect spread_dragged(three_apart, roomy_rail, 2, 10).starts() == [(0, 0), (1, 22), (2, 44)]
   expect spread_dragged(three_apart, roomy_rail, 2, 10, Overhang { before: 500 }).starts()
     == [(0, -44), (1, -22), (2, 0)]
@@ -336,6 +340,11 @@ test "a dragged label doesn't pass one that shares its target" {
   labels = [label(50, 10), label(50, 10)]
   expect spread_dragged(labels, plain_rail, 0, 70).starts() == [(0, 65), (1, 75)]
   expect spread_dragged(labels, plain_rail, 1, 30).starts() == [(0, 15), (1, 25)]
+
+  notes = [label(0, 40), label(0, 40)]
+  margin = Rail { length: 300, gap: 5, anchor: :start }
+  expect spread_dragged(notes, margin, 1, 0).starts() == [(0, 0), (1, 45)]
+  expect spread_dragged(notes, margin, 1, 0, Overhang { before: 45 }).starts() == [(0, -45), (1, 0)]
 }
 
 const limit = 1_000_000_000_000
