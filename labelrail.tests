@@ -238,6 +238,23 @@ test "notes slide out before the rail's start, as far as they may and no further
   expect spread_selected(notes, margin, [], plenty).starts() == on_rail
 }
 
+test "a second choice that hung off the rail moves the first" {
+  notes = [label(10, 40), label(20, 40), label(30, 40), label(200, 40)]
+  margin = Rail { length: 300, gap: 5, anchor: :start }
+  overhang = Overhang { before: 500 }
+  expect spread_selected(notes, margin, [2], overhang).starts()
+    == [(0, -60), (1, -15), (2, 30), (3, 200)]
+  expect spread_selected(notes, margin, [2, 0], overhang).starts()
+    == [(0, 0), (1, 45), (2, 90), (3, 200)]
+}
+
+test "a second choice that had been dropped can move the first, even with no overhang" {
+  notes = [label(0, 40), label(10, 20), label(50, 50, 2)]
+  margin = Rail { length: 100, anchor: :start }
+  expect spread_selected(notes, margin, [1]).starts() == [(1, 10), (2, 50)]
+  expect spread_selected(notes, margin, [1, 0]).starts() == [(0, 0), (1, 40)]
+}
+
 test "labels slide out past the rail's end too, but not a selected one" {
   labels = [label(70, 20), label(80, 20), label(95, 20)]
   (little, plenty) = (Overhang { after: 12 }, Overhang { after: 50 })

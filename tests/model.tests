@@ -390,7 +390,9 @@ fn check_selections(labels: [Label], rail: Rail, picks: [u8], overhang: Overhang
 
   for count in 0..=all.size {
     for allowed in [Overhang {}, overhang] {
-      Selecting { question, selected: all[..count], overhang: allowed }.check()
+      selecting = Selecting { question, selected: all[..count], overhang: allowed }
+      selecting.check()
+      selecting.check_next_choices()
     }
   }
 }
@@ -495,6 +497,21 @@ fn Selecting.check(self) {
     @selected.filter(index => shown.has(index)),
     @overhang,
   )
+}
+
+// Adds each label to the selection, to see when that moves an earlier choice.
+fn Selecting.check_next_choices(self) {
+  (labels, rail) = (@question.labels, @question.rail)
+  before = labelrail.spread_selected(labels, rail, @selected, @overhang)
+  for added in @all_indexes() {
+    after = labelrail.spread_selected(labels, rail, @selected + [added], @overhang)
+    stay_put = before.placed.all(each => not @selected.has(each.index) or after.placed.has(each))
+    if before.placed.first_where(each => each.index == added) is some(was) {
+      expect stay_put == (0 <= was.start and was.end <= rail.length)
+    } else if after.dropped.has(added) {
+      expect after == before
+    }
+  }
 }
 
 fn Selecting.all_indexes(self) -> List<Size> {
