@@ -9,7 +9,7 @@ pub module
 must not panic
 must terminate
 
-part layout/dropping, layout/fitting_proof, layout/holding_proof, layout/lemmas
+part layout/adding_proof, layout/dropping, layout/fitting_proof, layout/holding_proof, layout/lemmas
 part layout/movement_proof, layout/nearness_proof, layout/rest_proof, layout/rules
 part layout/selecting, layout/selecting_proof, layout/settling, layout/showing_proof
 
@@ -293,9 +293,45 @@ pub proof fn selecting_loses_nothing(
   both_show_the_same(
     labels,
     rail,
+    [],
     selected,
     plain,
     spread_selected(labels, rail, selected, overhang),
+  )
+}
+
+// If the choices after the first `count` were all showing wholly on the rail, adding them moves
+// none of the earlier ones, and the same labels are shown in the same order.
+pub proof fn adding_from_the_rail_moves_no_choice(
+  labels: [Label],
+  rail: Rail,
+  selected: [Size],
+  count: Size,
+  overhang: Overhang,
+) {
+  require count <= selected.size, every index in selected { index < labels.size }
+
+  spec before = spread_selected(labels, rail, selected[..count], overhang)
+  spec after = spread_selected(labels, rail, selected, overhang)
+
+  require every index in selected[count..] { shown_in(before).has(index) }
+  require selected_are_on_rail(rail, before.placed, selected)
+
+  claim shown_in(after) == shown_in(before)
+  claim every at, each in before.placed {
+    if is_selected(selected[..count], each.index) { after.placed[at] == each }
+  }
+
+  both_show_the_same(labels, rail, selected[..count], selected, before, after)
+  choices_agree(
+    labels,
+    rail,
+    selected[..count],
+    selected,
+    overhang,
+    before.placed,
+    after.placed,
+    count,
   )
 }
 

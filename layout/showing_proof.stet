@@ -1,4 +1,4 @@
-// Why selecting labels that the plain layout shows changes nothing about which are shown. Take the
+// Why selecting labels that are already shown changes nothing about which are shown. Take the
 // labels in order of priority, and suppose that the two layouts agree so far. Whichever of them
 // drops the next label has shown that it can't fit with some of those, so the other can't show it
 // either.
@@ -72,56 +72,69 @@ proof fn crowded_out_of_both(
   }
 }
 
+// `selected` begins with the `earlier` choices, and adds only labels that `before` shows.
+spec fn adds_only_shown(earlier: [Size], selected: [Size], before: Layout) -> Bool {
+  earlier.size <= selected.size and every turn, index in selected {
+    if turn < earlier.size { earlier[turn] == index } else { shown_in(before).has(index) }
+  }
+}
+
 proof fn both_show_or_drop(
   labels: [Label],
   rail: Rail,
+  earlier: [Size],
   selected: [Size],
-  plain: Layout,
-  layout: Layout,
+  before: Layout,
+  after: Layout,
   index: Size,
 ) {
-  require is_chosen(labels, rail, [], plain), is_chosen(labels, rail, selected, layout)
-  require every each in selected { shown_in(plain).has(each) }
+  require is_chosen(labels, rail, earlier, before), is_chosen(labels, rail, selected, after)
+  require adds_only_shown(earlier, selected, before)
   decreases (turn_of(selected, index), 10_000_000_000 - importance_of(labels, index), index)
-  claim shown_in(plain).has(index) == shown_in(layout).has(index)
+  claim shown_in(before).has(index) == shown_in(after).has(index)
 
-  prove every earlier: Size {
-    if has_priority(labels, selected, earlier, index) {
-      shown_in(plain).has(earlier) == shown_in(layout).has(earlier)
+  prove every ahead: Size {
+    if has_priority(labels, selected, ahead, index) {
+      shown_in(before).has(ahead) == shown_in(after).has(ahead)
     }
   } by {
-    both_show_or_drop(labels, rail, selected, plain, layout, earlier)
+    both_show_or_drop(labels, rail, earlier, selected, before, after, ahead)
   }
 
-  prove mentions(plain, index) == mentions(layout, index) <= 1
+  prove mentions(before, index) == mentions(after, index) <= 1
 
-  if layout.dropped.has(index) {
-    crowded_out_of_both(labels, rail, selected, layout, plain, index)
+  if after.dropped.has(index) {
+    crowded_out_of_both(labels, rail, selected, after, before, index)
   }
 
-  if plain.dropped.has(index) {
-    prove not is_selected(selected, index)
-    crowded_out_of_both(labels, rail, [], plain, layout, index)
+  if before.dropped.has(index) {
+    prove is_selected(earlier, index) or not is_selected(selected, index)
+    prove every each: Size {
+      turn_of(earlier, each) == min(turn_of(selected, each), earlier.size)
+    }
+
+    crowded_out_of_both(labels, rail, earlier, before, after, index)
   }
 }
 
 proof fn both_show_the_same(
   labels: [Label],
   rail: Rail,
+  earlier: [Size],
   selected: [Size],
-  plain: Layout,
-  layout: Layout,
+  before: Layout,
+  after: Layout,
 ) {
-  require is_chosen(labels, rail, [], plain), is_chosen(labels, rail, selected, layout)
-  require keep_list_order(labels, plain.placed, none), keep_list_order(labels, layout.placed, none)
-  require every each in selected { shown_in(plain).has(each) }
-  claim shown_in(plain) == shown_in(layout)
+  require is_chosen(labels, rail, earlier, before), is_chosen(labels, rail, selected, after)
+  require keep_list_order(labels, before.placed, none), keep_list_order(labels, after.placed, none)
+  require adds_only_shown(earlier, selected, before)
+  claim shown_in(before) == shown_in(after)
 
-  prove every index: Size { shown_in(plain).has(index) == shown_in(layout).has(index) } by {
-    both_show_or_drop(labels, rail, selected, plain, layout, index)
+  prove every index: Size { shown_in(before).has(index) == shown_in(after).has(index) } by {
+    both_show_or_drop(labels, rail, earlier, selected, before, after, index)
   }
 
-  same_members_sorted(shown_in(plain), shown_in(layout), (a, b) => comes_before(labels, a, b))
+  same_members_sorted(shown_in(before), shown_in(after), (a, b) => comes_before(labels, a, b))
 }
 
 // Nothing gets its room ahead of a label that's selected alone.
