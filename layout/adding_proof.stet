@@ -52,8 +52,6 @@ proof fn other_is_allowed(
   require selected_are_on_rail(rail, theirs, selected)
   claim every at, each in ours { as_rival(labels, theirs).start(each) == theirs[at].start }
   claim as_rival(labels, theirs).is_allowed(rail, ours, selected, overhang)
-
-  prove every at, each in ours { as_rival(labels, theirs).start(each) == theirs[at].start }
 }
 
 proof fn choices_agree(
@@ -75,18 +73,10 @@ proof fn choices_agree(
 
   if count == 0 { return }
   choices_agree(labels, rail, earlier, selected, overhang, before, after, count - 1)
-  prove every each: Size {
-    turn_of(earlier, each) == min(turn_of(selected, each), earlier.size)
-  }
 
+  // Each layout is a rival of the other, and leaves the choices so far where they are.
   other_is_allowed(labels, rail, earlier, overhang, before, after)
   other_is_allowed(labels, rail, selected, overhang, after, before)
   prove as_rival(labels, after).keeps_choices(before, earlier, count - 1)
   prove as_rival(labels, before).keeps_choices(after, selected, count - 1)
-  prove every at, each in before {
-    if turn_of(earlier, each.index) == count - 1 {
-      as_rival(labels, after).is_no_nearer(labels, rail, 0, each)
-        and as_rival(labels, before).is_no_nearer(labels, rail, 0, after[at])
-    }
-  }
 }

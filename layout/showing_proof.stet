@@ -109,10 +109,6 @@ proof fn both_show_or_drop(
 
   if before.dropped.has(index) {
     prove is_selected(earlier, index) or not is_selected(selected, index)
-    prove every each: Size {
-      turn_of(earlier, each) == min(turn_of(selected, each), earlier.size)
-    }
-
     crowded_out_of_both(labels, rail, earlier, before, after, index)
   }
 }
