@@ -6,7 +6,7 @@ None.
 ## Rules that must always hold
 1. My labels come in the order of their targets, so their connectors never cross. That goes for a dragged label too, by its real target: it never passes another, however far the pointer goes. Nor does it pass one that shares its target.
 2. No two labels are closer than the gap I asked for. None hangs off the rail, unless I'm selecting and allow an overhang. Even then no selected label does, and no other does further than I allowed or further than it has to, with the selected ones where they are.
-3. My labels move as little as they can: their weighted squared movement is the smallest possible, before rounding. Where two layouts tie, I get the one further along the rail. When I select, each selected label is as near its target as it can be, given those that I selected before it, and the rest then move as little as they can.
+3. My labels move as little as they can: their weighted squared movement is the smallest possible, before rounding. Where two layouts tie, I get the one further along the rail. When I select, each selected label is as near its target as it can be, given those that I selected before it and that the later ones have to be on the rail too, and the rest then move as little as they can.
 4. The label that I hold is shown, exactly at its target.
 5. Nothing is dropped if everything fits, and no label is dropped to make room for a less important one, unless I hold or select that one. A selected label gives way only to those that I selected before it. With a held label, everything fits when the labels before it fit between it and the start of the rail, and those after it between it and the end, each with one gap. It may take any place among the labels that share its target. Otherwise, room on one side is no help to the other.
 6. No label goes missing: each is either placed or reported as dropped, once.
@@ -14,6 +14,7 @@ None.
 8. The label that I drag is as near the pointer as it can be, and its connector still starts at its real target. In the other rules it counts as the only selected label, which aims for the pointer in place of its target.
 9. Dragging a label to its own target gives exactly the layout that selecting it alone does.
 10. If my program must not panic, I can release it with any of the four calls, so long as it shows that its numbers are in range and its indexes are in its list. An index that I haven't checked stops the release, at my own line.
+11. Adding a choice that was showing wholly on the rail moves none of my earlier ones. One that hung off an end does, and one that had been dropped may.
 
 ## Other rules
 - A label of size 0 is allowed, and still keeps the gap from its neighbors.

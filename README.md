@@ -62,6 +62,8 @@ demo/main.stet draws a whole line chart as an SVG. Build it with `stet build dem
 ## Select, hold or drag?
 **Select** when a reader hovers over a line, clicks a note or picks several to compare. It never refuses, and as long as the selected labels were showing, no label vanishes or changes places. In return, a selected label may stop short of its target. For notes in a margin, allow an overhang, so that the selected note can sit level with its line while others slide out of view.
 
+**Adding a choice can move an earlier one,** because every selected label that fits has to be shown on the rail. That happens if the new choice was hanging off an end, and it can happen, even with no overhang, if the new choice had been dropped and now gets its room. If it was already showing wholly on the rail, the earlier ones stay put. For example, take notes of size 40 at 10, 20, 30 and 200, anchored at the start, with a gap of 5 and plenty of overhang before the rail. Selecting the third puts it at 30, and slides the first two off the rail. Adding the first brings that one back to 0, which pushes the third to 90.
+
 **Hold** when one label has to be exactly on its target, even if others are dropped for it, and you'd rather have a failure than have it anywhere else.
 
 **Drag** when a reader moves a label to see what lies beneath it. Leave its target as it is, and pass the pointer's position, so that its connector still shows which line it names. It pushes the other labels along and never passes one, even one that shares its target, so no connectors cross. It stops short of the pointer when those ahead of it run out of room, and an overhang lets it go further.
@@ -87,7 +89,7 @@ demo/main.stet draws a whole line chart as an SVG. Build it with `stet build dem
 - **Ranges.** Targets and the pointer go from -10^12 to 10^12, sizes, lengths, gaps and overhangs from 0 to 10^12, and importances from 1 to 10^10. A number outside its range panics, as does a held, selected or dragged index that isn't in the list. Test outside data with `Position.of(n)`, `Length.of(n)` and `Importance.of(n)`, which return none for those.
 - **Ties** go by your list. Labels with the same target keep its order, except that a held one changes places with as few of them as it takes to save a label from being dropped. Of two equally important labels, the later one is dropped. Of two layouts that move the labels equally, you get the one further along the rail, so a half is rounded up.
 - **Dropping.** Room is given out from the most important label down, so a small label can stay when a larger, more important one can't fit. Only a label with the same target can go on either side of a held one, so each side has only its own room, and a hold can drop a label that `spread` would show.
-- **Selecting.** The selected labels get their room first, in the order selected, and one that doesn't fit is dropped and has no further effect. Overhangs add no room. A label named twice counts where it's first named. Each selected label stays on the rail, and goes as near its target as the earlier ones and the room for the others allow, whatever its importance. The rest settle between them, and pass an end only if they don't fit between it and the nearest selected label.
+- **Selecting.** The selected labels get their room first, in the order selected, and one that doesn't fit is dropped and has no further effect. Overhangs add no room. A label named twice counts where it's first named. Each selected label stays on the rail, and goes as near its target as the earlier ones and the room for the others allow, whatever its importance. Later choices need their room on the rail too, so adding one that hung off it or was dropped can move an earlier one. The rest settle between them, and pass an end only if they don't fit between it and the nearest selected label.
 - **Dragging.** The dragged label gets its room first, and stays on the rail even if the pointer leaves it. If it's longer than the rail, it's dropped and you get the plain layout. The order of the labels goes by their real targets, and nothing is remembered between calls.
 - **Time** grows as n log n, however many labels are selected. A million labels take about a second.
 
@@ -117,7 +119,8 @@ For `spread_selected`:
 - Selected labels that are placed lie on the rail, and the rest lie within the overhangs.
 - If `spread` shows every selected label, the same labels are shown in the same order. An empty selection gives exactly the layout of `spread`.
 - The placed labels would fit on the rail with no overhang. A label is dropped only if it can't fit there with the placed ones that get their room before it, so nothing is dropped if they all fit.
-- Each selected label is as near its target as the order, the gaps, the rail and the overhangs allow, without moving one that was selected before it.
+- Within one layout, earlier choices come first. Each selected label is as near its target as the order, the gaps and the overhangs allow, with the earlier ones where that layout has them, and with every selected label that's placed on the rail, later ones included.
+- So **adding a choice can move an earlier one,** but only if the new one was hanging off an end or had been dropped. Adding choices that were showing wholly on the rail moves no earlier one, and shows the same labels in the same order.
 - Labels that pass an end are packed against a selected one, exactly the gap apart. None could hang off any less without moving a selected label.
 - The rest have the least weighted squared movement that they can, without moving a selected label or passing an end any further. Ties and rounding are as for `spread`.
 
@@ -129,4 +132,4 @@ For `spread_dragged`:
 
 **Checked as your program runs,** unless it proves them: that the numbers you give are in their ranges, and that each held, selected or dragged index is in the list. Either mistake panics in your code, before the package starts. A program that says `must not panic` can be released with any of the four calls once it shows both, as with `Position.of(n)` and `if index < labels.size` or `if selected.all(index => index < labels.size)`. Otherwise its release is refused at its own line.
 
-**Only tested:** that no swap among labels with the same target would save one from being dropped by a hold if they're all one size, that leaving a dropped label out of the selection gives the same layout, that dragging a label that's longer than the rail gives the plain layout, that a million labels can be laid out, that `stet add` warns of no panics, that a program that must not panic can be released, the defaults, the example above, the failure's message and the demo. The times were measured, and aren't proved. The tests also compare layouts of up to nine labels with brute-force searches, with and without a selection or a drag, including at the limits of the numbers.
+**Only tested:** that no swap among labels with the same target would save one from being dropped by a hold if they're all one size, that leaving a dropped label out of the selection gives the same layout, that adding a choice that hung off the rail always moves an earlier one, that dragging a label that's longer than the rail gives the plain layout, that a million labels can be laid out, that `stet add` warns of no panics, that a program that must not panic can be released, the defaults, the example above, the failure's message and the demo. The times were measured, and aren't proved. The tests also compare layouts of up to nine labels with brute-force searches, with and without a selection or a drag, including at the limits of the numbers.

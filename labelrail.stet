@@ -182,7 +182,7 @@ pub fn spread_around(labels: [Label], rail: Rail, held: Size) -> Layout fails He
 // get their room before the rest, and each goes as near its target as the earlier ones allow.
 // Unlike a hold, that costs no label its place if `spread` shows the selected ones too. The rest
 // may be pushed past the rail's ends as far as `overhang` says, which makes no room for more of
-// them.
+// them. Adding a choice that hung off the rail, or was dropped, can move an earlier one.
 pub fn spread_selected(
   labels: [Label],
   rail: Rail,
