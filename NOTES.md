@@ -8,7 +8,7 @@ None.
 2. No two labels are closer than the gap I asked for. None hangs off the rail, unless I'm selecting and allow an overhang. Even then no selected label does, and no other does further than I allowed or further than it has to, with the selected ones where they are.
 3. My labels move as little as they can: their weighted squared movement is the smallest possible, before rounding. Where two layouts tie, I get the one further along the rail. When I select, each selected label is as near its target as it can be, given those that I selected before it and that the later ones have to be on the rail too, and the rest then move as little as they can.
 4. The label that I hold is shown, exactly at its target.
-5. Nothing is dropped if everything fits, and no label is dropped to make room for a less important one, unless I hold or select that one. A selected label gives way only to those that I selected before it. With a held label, everything fits when the labels before it fit between it and the start of the rail, and those after it between it and the end, each with one gap. It may take any place among the labels that share its target. Otherwise, room on one side is no help to the other.
+5. Nothing is dropped if everything fits, and no label is dropped to make room for a less important one, unless I hold or select that one. A selected label is dropped only to make room for those that I selected before it, or because it's longer than the rail. With a held label, everything fits when the labels before it fit between it and the start of the rail, and those after it between it and the end, each with one gap. It may take any place among the labels that share its target. Otherwise, room on one side is no help to the other.
 6. No label goes missing: each is either placed or reported as dropped, once.
 7. If the plain layout shows every label that I select, selecting shows exactly the same labels, in the same order.
 8. The label that I drag is as near the pointer as it can be, and its connector still starts at its real target. In the other rules it counts as the only selected label, which aims for the pointer in place of its target.
