@@ -192,16 +192,30 @@ test "a label that can't be held can be selected" {
   expect spread_around(labels, rail, 0) fails HeldOffRail { index: 0 }
 }
 
+// Only three of these fit on the crowded rail.
+const one_too_many: List<Label> = [
+  label(40, 20, 3),
+  label(46, 20, 2),
+  label(70, 20, 2),
+  label(50, 40),
+]
+
+const crowded_rail = Rail { length: 100, gap: 2 }
+
+test "the labels that stay settle as a block, which a hold can break up" {
+  layout = spread(one_too_many, crowded_rail)
+  expect layout.starts() == [(0, 21), (1, 43), (2, 65)] and layout.dropped == [3]
+  expect spread_around(one_too_many, crowded_rail, 1).starts() == [(0, 14), (1, 36), (2, 60)]
+}
+
 test "selecting changes which are shown only if the selected label wasn't" {
-  labels = [label(40, 20, 3), label(46, 20, 2), label(70, 20, 2), label(50, 40)]
-  rail = Rail { length: 100, gap: 2 }
-  plain = spread_selected(labels, rail, [])
+  plain = spread_selected(one_too_many, crowded_rail, [])
   expect plain.starts() == [(0, 21), (1, 43), (2, 65)] and plain.dropped == [3]
 
-  shown = spread_selected(labels, rail, [1])
+  shown = spread_selected(one_too_many, crowded_rail, [1])
   expect shown.starts() == [(0, 14), (1, 36), (2, 60)] and shown.dropped == [3]
 
-  hidden = spread_selected(labels, rail, [3])
+  hidden = spread_selected(one_too_many, crowded_rail, [3])
   expect hidden.starts() == [(0, 0), (1, 22), (3, 44)] and hidden.dropped == [2]
 }
 
@@ -325,8 +339,7 @@ test "a dragged note stops short of the pointer, unless those above it may slide
 }
 
 test "a dragged label gets its room first, even if it's the least important" {
-  labels = [label(40, 20, 3), label(46, 20, 2), label(70, 20, 2), label(50, 40)]
-  layout = spread_dragged(labels, Rail { length: 100, gap: 2 }, 3, 68)
+  layout = spread_dragged(one_too_many, crowded_rail, 3, 68)
   expect layout.starts() == [(0, 4), (1, 26), (3, 48)] and layout.dropped == [2]
   expect layout.placed[2].connector == Connector { from: 50, to: 68 }
 }
@@ -433,12 +446,3 @@ test "a label can be dragged from one end of the range to the other" {
 }
 
 expect "{HeldOffRail { index: 3 }}" == "label 3 can't be held, as it would hang off the rail"
-
-test "the README's example" {
-  labels = [label(40, 20, 3), label(46, 20, 2), label(70, 20, 2), label(50, 40)]
-  rail = Rail { length: 100, gap: 2 }
-  layout = spread(labels, rail)
-  expect layout.starts() == [(0, 21), (1, 43), (2, 65)]
-  expect layout.dropped == [3]
-  expect spread_around(labels, rail, 1).starts() == [(0, 14), (1, 36), (2, 60)]
-}
