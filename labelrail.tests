@@ -63,6 +63,13 @@ test "the center of an odd size is its middle unit" {
     == [Placement { index: 0, start: 48, end: 53, connector: Connector { from: 50, to: 50 } }]
 }
 
+test "labels of odd size share the movement from their middle units" {
+  expect spread([label(50, 5), label(50, 5)], plain_rail).placed == [
+    Placement { index: 0, start: 46, end: 51, connector: Connector { from: 50, to: 48 } },
+    Placement { index: 1, start: 51, end: 56, connector: Connector { from: 50, to: 53 } },
+  ]
+}
+
 test "notes can begin level with their targets" {
   layout =
     spread([label(10, 30), label(60, 20), label(70, 20)], Rail { length: 200, anchor: :start })
@@ -192,6 +199,18 @@ test "a label that can't be held can be selected" {
   expect spread_around(labels, rail, 0) fails HeldOffRail { index: 0 }
 }
 
+test "a note that's one unit too far along to be held stops at the rail's end if it's selected" {
+  margin = Rail { length: 100, gap: 4, anchor: :start }
+  expect spread_around([label(50, 20), label(60, 40)], margin, 1).starts() == [(0, 36), (1, 60)]
+
+  notes = [label(50, 20), label(61, 40)]
+  expect spread_around(notes, margin, 1) fails HeldOffRail { index: 1 }
+
+  layout = spread_selected(notes, margin, [1])
+  expect layout.starts() == [(0, 36), (1, 60)]
+  expect layout.placed[1].connector == Connector { from: 61, to: 60 }
+}
+
 // Only three of these fit on the crowded rail.
 const one_too_many: List<Label> = [
   label(40, 20, 3),
@@ -269,6 +288,16 @@ test "a second choice that had been dropped can move the first, even with no ove
   expect spread_selected(notes, margin, [1, 0]).starts() == [(0, 0), (1, 40)]
 }
 
+test "a second choice that had been dropped needn't move the first" {
+  notes = [label(0, 20), label(50, 40), label(50, 50, 2)]
+  margin = Rail { length: 100, anchor: :start }
+  alone = spread_selected(notes, margin, [0])
+  expect alone.starts() == [(0, 0), (2, 50)] and alone.dropped == [1]
+
+  both = spread_selected(notes, margin, [0, 1])
+  expect both.starts() == [(0, 0), (1, 50)] and both.dropped == [2]
+}
+
 test "labels slide out past the rail's end too, but not a selected one" {
   labels = [label(70, 20), label(80, 20), label(95, 20)]
   (little, plenty) = (Overhang { after: 12 }, Overhang { after: 50 })
@@ -276,6 +305,15 @@ test "labels slide out past the rail's end too, but not a selected one" {
   expect spread_selected(labels, plain_rail, [0], little).starts() == [(0, 52), (1, 72), (2, 92)]
   expect spread_selected(labels, plain_rail, [0], plenty).starts() == [(0, 60), (1, 80), (2, 100)]
   expect spread_selected(labels, plain_rail, [2], plenty).starts() == [(0, 40), (1, 60), (2, 80)]
+}
+
+test "labels can pass both ends at once, each as far as its own overhang allows" {
+  labels = [label(5, 20), label(15, 20), label(85, 20), label(95, 20)]
+  rail = Rail { length: 100, gap: 2 }
+  expect spread_selected(labels, rail, [1, 2], Overhang { before: 30, after: 30 }).starts()
+    == [(0, -17), (1, 5), (2, 75), (3, 97)]
+  expect spread_selected(labels, rail, [1, 2], Overhang { before: 30, after: 5 }).starts()
+    == [(0, -17), (1, 5), (2, 63), (3, 85)]
 }
 
 test "a selected label doesn't pass one that shares its target" {
@@ -324,6 +362,23 @@ test "a drag pushes labels past the rail's end, as far as they may and no furthe
   expect spread_dragged(labels, plain_rail, 0, 70).starts() == [(0, 40), (1, 60), (2, 80)]
   expect spread_dragged(labels, plain_rail, 0, 70, little).starts() == [(0, 52), (1, 72), (2, 92)]
   expect spread_dragged(labels, plain_rail, 0, 70, plenty).starts() == [(0, 60), (1, 80), (2, 100)]
+}
+
+test "on a full rail, a label can only be dragged as far as the overhang" {
+  labels = [label(10, 20), label(32, 20), label(54, 20)]
+  rail = Rail { length: 64, gap: 2 }
+  expect spread_dragged(labels, rail, 0, 54).starts() == [(0, 0), (1, 22), (2, 44)]
+
+  slid = spread_dragged(labels, rail, 0, 54, Overhang { after: 10 })
+  expect slid.starts() == [(0, 10), (1, 32), (2, 54)]
+  expect slid.placed[0].connector == Connector { from: 10, to: 20 }
+}
+
+test "the labels that a drag leaves behind settle again" {
+  labels = [label(40, 20), label(50, 20), label(60, 20)]
+  rail = Rail { length: 200 }
+  expect spread(labels, rail).starts() == [(0, 20), (1, 40), (2, 60)]
+  expect spread_dragged(labels, rail, 2, 150).starts() == [(0, 25), (1, 45), (2, 140)]
 }
 
 test "a dragged note stops short of the pointer, unless those above it may slide out" {

@@ -23,21 +23,24 @@ readme_block text > expected.txt
 stet run src/main.stet > printed.txt
 diff expected.txt printed.txt
 
-# An index that isn't in the list is the caller's mistake, and panics.
-check_bad_index() {
+# The call $2 takes `outside` unchecked. With 0 it has to place the label, and with 1 it has to
+# panic at the program's own line, for breaking the kind of clause that $1 names.
+check_mistake() {
   cat > src/main.stet <<END
 import charts/labelrail { Label, Rail }
 
 fn main() {
-  labels = [Label { target: 5, size: 2 }]
-  layout = labelrail.$1
-  Console.print("placed {layout.placed.size}")
+  (label, rail, outside) = (Label { target: 5, size: 2 }, Rail { length: 10 }, Env.args().size)
+  layout = labelrail.$2
+  Console.print("{layout.placed.map(each => each.start)}")
 }
 END
-  test "$(stet run src/main.stet)" = "placed 1"
+  test "$(stet run src/main.stet)" = "[4]"
   if stet run src/main.stet -- one > printed.txt 2>&1; then exit 1; fi
-  grep 'Requires at src/main.stet' printed.txt
+  grep "$1 at src/main.stet:5" printed.txt
 }
 
-check_bad_index 'spread_selected(labels, Rail { length: 10 }, [0, Env.args().size])'
-check_bad_index 'spread_dragged(labels, Rail { length: 10 }, Env.args().size, 7)'
+check_mistake Requires 'spread_around([label], rail, outside)'
+check_mistake Requires 'spread_selected([label], rail, [0, outside])'
+check_mistake Requires 'spread_dragged([label], rail, outside, 5)'
+check_mistake Where 'spread([Label { ..label, importance: 1 - outside }], rail)'
