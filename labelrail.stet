@@ -9,8 +9,9 @@ pub module
 must not panic
 must terminate
 
-part layout/adding_proof, layout/dropping, layout/fitting_proof, layout/holding_proof, layout/lemmas
-part layout/movement_proof, layout/nearness_proof, layout/rest_proof, layout/rules
+part layout/adding_proof, layout/dragging_proof, layout/dropping, layout/fitting_proof
+part layout/holding_proof, layout/lemmas, layout/movement_proof, layout/nearness_proof
+part layout/rest_proof, layout/rules
 part layout/selecting, layout/selecting_proof, layout/settling, layout/showing_proof
 
 import ./layout/pinning
@@ -194,7 +195,12 @@ pub fn spread_selected(
   claim terminates
   claim are_spaced(labels, rail, result.placed, -overhang.before, rail.length + overhang.after)
   claim selected_are_on_rail(rail, result.placed, selected)
-  claim selected_are_nearest(labels, rail, result.placed, selected, 0, overhang)
+  claim selected_are_nearest(labels, rail, result.placed, Selection {
+    indexes: selected,
+    aim: :own_target,
+    overhang,
+  })
+
   claim overhangs_are_packed(rail, result.placed, selected)
   claim overhang_only_if_forced(rail, result.placed, selected, overhang)
   claim rest_move_least(labels, rail, result.placed, selected)
@@ -210,16 +216,7 @@ pub fn spread_selected(
   claim result.dropped.is_empty() == all_fit(labels, rail)
   claim drops_only_if_forced(labels, rail, result, none)
 
-  proof no_layout_needs_less_room(labels, rail)
-  proof room_adds_up(labels, rail, labels.size)
-
-  choice = choose(labels, rail, selected, rail.length + rail.gap)
-  spec chosen = choice
-  placed = arrange_selected(labels, choice.kept, rail, selected, 0, overhang)
-
-  proof placing_keeps_the_room(labels, rail, selected, chosen.kept, placed)
-  proof selection_is_tidy(labels, rail, placed, selected, overhang)
-  Layout { placed, dropped: choice.dropped.sorted() }
+  lay_out_selection(labels, rail, Selection { indexes: selected, aim: :own_target, overhang })
 }
 
 // Like selecting the label at index `dragged` alone, but its anchor goes as near `pointer` as it
@@ -256,17 +253,8 @@ pub fn spread_dragged(
   claim result.dropped.is_empty() == all_fit(labels, rail)
   claim drops_only_if_forced(labels, rail, result, none)
 
-  proof no_layout_needs_less_room(labels, rail)
-  proof room_adds_up(labels, rail, labels.size)
-
-  choice = choose(labels, rail, [dragged], rail.length + rail.gap)
-  spec chosen = choice
-  pull = pointer - labels[dragged].target
-  placed = arrange_selected(labels, choice.kept, rail, [dragged], pull, overhang)
-
-  proof placing_keeps_the_room(labels, rail, [dragged], chosen.kept, placed)
-  proof selection_is_tidy(labels, rail, placed, [dragged], overhang)
-  layout = Layout { placed, dropped: choice.dropped.sorted() }
+  selection = Selection { indexes: [dragged], aim: :pointer(pointer), overhang }
+  layout = lay_out_selection(labels, rail, selection)
   proof only_choice_stays_if_it_fits(labels, rail, dragged, layout)
   layout
 }
@@ -356,6 +344,8 @@ pub proof fn dragging_to_target_is_selecting(
   require dragged < labels.size
   claim spread_dragged(labels, rail, dragged, labels[dragged].target, overhang)
     == spread_selected(labels, rail, [dragged], overhang)
+
+  pointer_at_target_changes_nothing(labels, rail, dragged, overhang)
 }
 
 // Wherever the pointer goes, a drag shows the labels that selecting does, in the same order. So

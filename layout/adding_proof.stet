@@ -21,10 +21,11 @@ spec fn is_best_for(
   overhang: Overhang,
   placed: [Placement],
 ) -> Bool {
+  selection = Selection { indexes: favored, aim: :own_target, overhang }
   are_spaced(labels, rail, placed, -overhang.before, rail.length + overhang.after)
     and keep_list_order(labels, placed, none)
     and selected_are_on_rail(rail, placed, selected)
-    and selected_are_nearest(labels, rail, placed, favored, 0, overhang)
+    and selected_are_nearest(labels, rail, placed, selection)
 }
 
 spec fn are_same_labels(ours: [Placement], theirs: [Placement]) -> Bool {

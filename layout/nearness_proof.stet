@@ -3,37 +3,40 @@
 
 part of labelrail
 
-spec fn Turns.of(self, each: Placement) -> Int { @by_index.get(each.index) else @last }
-
-spec fn is_at_start(turns: Turns, overhang: Overhang, each: Placement) -> Bool {
-  each.start == -overhang.before or (each.start == 0 and turns.of(each) < turns.last)
+// How far a label's anchor is past its aim.
+spec fn overshoot_of(labels: [Label], rail: Rail, aim: Aim, each: Placement) -> Int {
+  each.start + anchor_offset(labels, rail, each.index) - aim_of(labels, aim, each.index)
 }
 
-spec fn is_at_end(rail: Rail, turns: Turns, overhang: Overhang, each: Placement) -> Bool {
-  each.end == rail.length + overhang.after
-    or (each.end == rail.length and turns.of(each) < turns.last)
+spec fn is_at_start(selection: Selection, each: Placement) -> Bool {
+  each.start == -selection.overhang.before
+    or (each.start == 0 and is_selected(selection.indexes, each.index))
+}
+
+spec fn is_at_end(rail: Rail, selection: Selection, each: Placement) -> Bool {
+  each.end == rail.length + selection.overhang.after
+    or (each.end == rail.length and is_selected(selection.indexes, each.index))
 }
 
 spec fn is_stopped(
   labels: [Label],
   rail: Rail,
-  turns: Turns,
-  pull: Int,
-  overhang: Overhang,
+  selection: Selection,
   placed: [Placement],
   at: Int,
 ) -> Bool {
   each = placed.get(at) else return false
-  excess = movement_of(labels, rail, each) - pull
+  turn = turn_of(selection.indexes, each.index)
+  excess = overshoot_of(labels, rail, selection.aim, each)
   (excess >= 0 or any other in at..placed.size {
     are_tight(rail, placed, at, other)
-      and (is_at_end(rail, turns, overhang, placed[other])
-        or (other != at and turns.of(placed[other]) <= turns.of(each)))
+      and (is_at_end(rail, selection, placed[other])
+        or (other != at and turn_of(selection.indexes, placed[other].index) <= turn))
   })
     and (excess <= 0 or any other in 0..=at {
       are_tight(rail, placed, other, at)
-        and (is_at_start(turns, overhang, placed[other])
-          or (other != at and turns.of(placed[other]) <= turns.of(each)))
+        and (is_at_start(selection, placed[other])
+          or (other != at and turn_of(selection.indexes, placed[other].index) <= turn))
     })
 }
 
@@ -55,9 +58,7 @@ spec fn are_shifted(
 proof fn shift_is_stopped(
   labels: [Label],
   rail: Rail,
-  turns: Turns,
-  pull: Int,
-  overhang: Overhang,
+  selection: Selection,
   placed: [Placement],
   starts: [Int],
   wishes: [pinning.Wish],
@@ -72,17 +73,20 @@ proof fn shift_is_stopped(
     wishes.size == placed.size,
     0 <= first <= at <= last < placed.size
   require every shift in shifts { low <= shift <= high }
-  require every other, each in placed { wishes[other].turn == turns.of(each) }
-  require shifts[at] - wishes[at].value == movement_of(labels, rail, placed[at]) - pull
+  require every other, each in placed {
+    wishes[other].turn == turn_of(selection.indexes, each.index)
+  }
+
+  require shifts[at] - wishes[at].value == overshoot_of(labels, rail, selection.aim, placed[at])
   require wishes[at].value <= shifts[at]
     or shifts[at] == high
     or pinning.is_stopped_above(wishes, shifts, at)
   require wishes[at].value >= shifts[at]
     or shifts[at] == low
     or pinning.is_stopped_below(wishes, shifts, at)
-  require shifts[first] != low or is_at_start(turns, overhang, placed[first])
-  require shifts[last] != high or is_at_end(rail, turns, overhang, placed[last])
-  claim is_stopped(labels, rail, turns, pull, overhang, placed, at)
+  require shifts[first] != low or is_at_start(selection, placed[first])
+  require shifts[last] != high or is_at_end(rail, selection, placed[last])
+  claim is_stopped(labels, rail, selection, placed, at)
 
   prove every other in at..placed.size {
     if shifts[other] == shifts[at] { are_tight(rail, placed, at, other) }
@@ -119,22 +123,20 @@ proof fn tight_labels_push(
 proof fn stopped_is_nearest(
   labels: [Label],
   rail: Rail,
-  selected: [Size],
-  pull: Int,
-  overhang: Overhang,
-  turns: Turns,
+  selection: Selection,
   placed: [Placement],
   rival: Rival,
   at: Int,
 ) {
+  spec selected = selection.indexes
+
   require 0 <= at < placed.size, is_selected(selected, placed[at].index)
-  require turns.last == selected.size,
-    every each in placed { turns.of(each) == turn_of(selected, each.index) }
   require every other, each in placed { other == at or each.index != placed[at].index }
-  require is_stopped(labels, rail, turns, pull, overhang, placed, at)
-  require rival.is_allowed(rail, placed, selected, overhang)
+  require is_stopped(labels, rail, selection, placed, at)
+  require rival.is_allowed(rail, placed, selected, selection.overhang)
   require rival.keeps_choices(placed, selected, turn_of(selected, placed[at].index))
-  claim rival.is_no_nearer(labels, rail, pull, placed[at])
+
+  claim rival.is_no_nearer(labels, rail, selection.aim, placed[at])
 
   lead = rival.start(placed[at]) - placed[at].start
   prove every other in at..placed.size {
@@ -154,31 +156,29 @@ proof fn stopped_is_nearest(
 proof fn stopped_are_nearest(
   labels: [Label],
   rail: Rail,
-  selected: [Size],
-  pull: Int,
-  overhang: Overhang,
-  turns: Turns,
+  selection: Selection,
   placed: [Placement],
 ) {
-  require turns.are_of(labels, selected), keep_list_order(labels, placed, none)
+  spec selected = selection.indexes
+
+  require keep_list_order(labels, placed, none)
   require every at, each in placed {
     each.index < labels.size
-      and (not is_selected(selected, each.index)
-        or is_stopped(labels, rail, turns, pull, overhang, placed, at))
+      and (not is_selected(selected, each.index) or is_stopped(labels, rail, selection, placed, at))
   }
 
-  claim selected_are_nearest(labels, rail, placed, selected, pull, overhang)
+  claim selected_are_nearest(labels, rail, placed, selection)
 
   prove every rival: Rival {
     every at, each in placed {
       if is_selected(selected, each.index)
-          and rival.is_allowed(rail, placed, selected, overhang)
+          and rival.is_allowed(rail, placed, selected, selection.overhang)
           and rival.keeps_choices(placed, selected, turn_of(selected, each.index)) {
-        rival.is_no_nearer(labels, rail, pull, each)
+        rival.is_no_nearer(labels, rail, selection.aim, each)
       }
     }
   } by {
-    stopped_is_nearest(labels, rail, selected, pull, overhang, turns, placed, rival, at)
+    stopped_is_nearest(labels, rail, selection, placed, rival, at)
   }
 }
 
@@ -186,20 +186,21 @@ proof fn stopped_are_nearest(
 proof fn selected_stay_nearest(
   labels: [Label],
   rail: Rail,
-  selected: [Size],
-  pull: Int,
-  overhang: Overhang,
+  selection: Selection,
   pinned: [Placement],
   placed: [Placement],
 ) {
+  spec selected = selection.indexes
+
   require placed.size == pinned.size, follows_draft(selected, pinned, placed)
   require keep_their_gaps(labels, rail, pinned), keep_their_gaps(labels, rail, placed)
-  require selected_are_nearest(labels, rail, pinned, selected, pull, overhang)
-  claim selected_are_nearest(labels, rail, placed, selected, pull, overhang)
+  require selected_are_nearest(labels, rail, pinned, selection)
+
+  claim selected_are_nearest(labels, rail, placed, selection)
 
   prove every rival: Rival {
-    if rival.is_allowed(rail, placed, selected, overhang) {
-      rival.is_allowed(rail, pinned, selected, overhang)
+    if rival.is_allowed(rail, placed, selected, selection.overhang) {
+      rival.is_allowed(rail, pinned, selected, selection.overhang)
     }
   }
 }

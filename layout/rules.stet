@@ -329,9 +329,17 @@ spec fn Rival.keeps_choices(self, placed: [Placement], selected: [Size], turn: I
   }
 }
 
-// It has this label where we do, or else further from its aim, which is `pull` past its target.
-spec fn Rival.is_no_nearer(self, labels: [Label], rail: Rail, pull: Int, each: Placement) -> Bool {
-  ideal = target_of(labels, each.index) + pull - anchor_offset(labels, rail, each.index)
+// Where a selected label's anchor wants to be.
+spec fn aim_of(labels: [Label], aim: Aim, index: Int) -> Int {
+  match aim {
+    :own_target => target_of(labels, index)
+    :pointer(pointer) => pointer
+  }
+}
+
+// It has this label where we do, or else further from its aim.
+spec fn Rival.is_no_nearer(self, labels: [Label], rail: Rail, aim: Aim, each: Placement) -> Bool {
+  ideal = aim_of(labels, aim, each.index) - anchor_offset(labels, rail, each.index)
   @start(each) == each.start or (@start(each) - ideal).abs() > (each.start - ideal).abs()
 }
 
@@ -340,16 +348,15 @@ spec fn selected_are_nearest(
   labels: [Label],
   rail: Rail,
   placed: [Placement],
-  selected: [Size],
-  pull: Int,
-  overhang: Overhang,
+  selection: Selection,
 ) -> Bool {
+  selected = selection.indexes
   every rival: Rival {
     every each in placed {
       if is_selected(selected, each.index)
-          and rival.is_allowed(rail, placed, selected, overhang)
+          and rival.is_allowed(rail, placed, selected, selection.overhang)
           and rival.keeps_choices(placed, selected, turn_of(selected, each.index)) {
-        rival.is_no_nearer(labels, rail, pull, each)
+        rival.is_no_nearer(labels, rail, selection.aim, each)
       }
     }
   }

@@ -132,9 +132,3 @@ proof fn both_show_the_same(
 
   same_members_sorted(shown_in(before), shown_in(after), (a, b) => comes_before(labels, a, b))
 }
-
-// Nothing gets its room ahead of a label that's selected alone.
-proof fn only_choice_stays_if_it_fits(labels: [Label], rail: Rail, index: Size, layout: Layout) {
-  require index < labels.size, is_chosen(labels, rail, [index], layout)
-  claim layout.dropped.has(index) == (size_of(labels, index) > rail.length)
-}
