@@ -63,9 +63,7 @@ pub fn spread(labels: [Label], rail: Rail) -> Layout {
   claim are_spaced(labels, rail, result.placed, 0, rail.length)
   claim keep_list_order(labels, result.placed, none)
   claim nothing_collides(result.placed)
-  claim moves_least(labels, rail, result.placed, none)
-  claim is_last_of_equals(labels, rail, result.placed, none)
-  claim is_rounded_best(labels, rail, result.placed, none)
+  claim all_move_least(labels, rail, result.placed, none)
   claim accounts_for_all(labels, result)
   claim result.dropped.is_sorted()
   claim every index in result.dropped {
@@ -91,7 +89,7 @@ pub fn spread(labels: [Label], rail: Rail) -> Layout {
   }
 
   proof spaced_labels_never_collide(labels, rail, placed, 0, rail.length)
-  proof unbeaten_is_best(labels, rail, placed, none)
+  proof beaten_rivals_do_no_better(labels, rail, placed)
   Layout { placed, dropped: choice.dropped.sorted() }
 }
 
@@ -118,9 +116,7 @@ pub fn spread_around(labels: [Label], rail: Rail, held: Size) -> Layout fails He
   claim if succeeds { keep_list_order(labels, result.placed, held) }
   claim if succeeds { swaps_only_if_forced(labels, rail, result.placed, held) }
   claim if succeeds { nothing_collides(result.placed) }
-  claim if succeeds { moves_least(labels, rail, result.placed, held) }
-  claim if succeeds { is_last_of_equals(labels, rail, result.placed, held) }
-  claim if succeeds { is_rounded_best(labels, rail, result.placed, held) }
+  claim if succeeds { all_move_least(labels, rail, result.placed, held) }
   claim if succeeds { accounts_for_all(labels, result) }
   claim if succeeds { result.dropped.is_sorted() }
   claim if succeeds {
@@ -174,7 +170,7 @@ pub fn spread_around(labels: [Label], rail: Rail, held: Size) -> Layout fails He
   }
 
   proof spaced_labels_never_collide(labels, rail, placed, 0, rail.length)
-  proof unbeaten_is_best(labels, rail, placed, held)
+  proof beaten_rivals_do_no_better(labels, rail, placed)
 
   Layout { placed, dropped: choice.dropped.sorted() }
 }

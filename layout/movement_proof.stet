@@ -180,12 +180,6 @@ proof fn rival_is_no_better(
   losses_cover_nudges(labels, rail, placed, points, shifts, rival, nudges, placed.size)
 }
 
-spec fn has_no_better_rival(labels: [Label], rail: Rail, placed: [Placement], held: Size?) -> Bool {
-  every rival: Rival {
-    if rival.is_fair(rail, placed, held) { rival.is_beaten(labels, rail, placed) }
-  }
-}
-
 proof fn losses_add_up(labels: [Label], rail: Rail, placed: [Placement], rival: Rival) {
   claim placed.sum(each => rival.loss(labels, rail, each))
     == placed.sum(each => cost(labels, rail, each.index, rival.start(each), rival.parts))
@@ -196,34 +190,6 @@ proof fn losses_add_up(labels: [Label], rail: Rail, placed: [Placement], rival: 
   }
 }
 
-proof fn unbeaten_is_best(labels: [Label], rail: Rail, placed: [Placement], held: Size?) {
-  require has_no_better_rival(labels, rail, placed, held)
-  claim is_rounded_best(labels, rail, placed, held)
-  claim moves_least(labels, rail, placed, held)
-  claim is_last_of_equals(labels, rail, placed, held)
-
-  prove every rival: Rival {
-    if rival.is_fair(rail, placed, held) {
-      placed.sum(each => cost(labels, rail, each.index, rival.start_near(each), rival.parts))
-        <= placed.sum(each => cost(labels, rail, each.index, rival.start(each), rival.parts))
-    }
-  } by {
-    losses_add_up(labels, rail, placed, rival)
-  }
-
-  prove every rival: Rival {
-    if rival.parts == 1 and rival.is_fair(rail, placed, held) {
-      placed.sum(each => cost(labels, rail, each.index, each.start, 1))
-        <= placed.sum(each => cost(labels, rail, each.index, rival.start(each), 1))
-    }
-  } by {
-    whole_loss(labels, rail, placed, rival)
-  }
-
-  // A rival that ties has lost nothing, so it can't have any label after ours.
-  prove is_last_of_equals(labels, rail, placed, held)
-}
-
 // In whole units, a rival's loss is all that it costs beyond ours.
 proof fn whole_loss(labels: [Label], rail: Rail, placed: [Placement], rival: Rival) {
   require rival.parts == 1
@@ -232,6 +198,17 @@ proof fn whole_loss(labels: [Label], rail: Rail, placed: [Placement], rival: Riv
       - placed.sum(each => cost(labels, rail, each.index, each.start, 1))
 
   if placed.size > 0 { whole_loss(labels, rail, placed[..placed.size - 1], rival) }
+}
+
+// The proofs work with `is_beaten`, since losses add up from one run to the next. This turns it
+// into the term that the calls promise.
+proof fn beaten_rivals_do_no_better(labels: [Label], rail: Rail, placed: [Placement]) {
+  claim every rival: Rival {
+    if rival.is_beaten(labels, rail, placed) { rival.does_no_better(labels, rail, placed) }
+  } by {
+    losses_add_up(labels, rail, placed, rival)
+    if rival.parts == 1 { whole_loss(labels, rail, placed, rival) }
+  }
 }
 
 proof fn rival_keeps_order(
@@ -280,7 +257,8 @@ proof fn both_sides_are_unbeaten(
   prove rival.is_spaced(rail, after, pivot.end + rail.gap, rail.length)
 }
 
-// Bringing a fair rival near to ours leaves it fair, so `is_rounded_best` compares real layouts.
+// Bringing a fair rival near to ours leaves it fair, so `gains_only_by_rounding` compares real
+// layouts.
 pub proof fn near_is_fair(
   labels: [Label],
   rail: Rail,

@@ -195,32 +195,6 @@ proof fn last_run_is_settled(
   }
 }
 
-proof fn unbeaten_rest_move_least(
-  labels: [Label],
-  rail: Rail,
-  placed: [Placement],
-  selected: [Size],
-) {
-  require is_rest_settled(labels, rail, placed, selected)
-  claim rest_move_least(labels, rail, placed, selected)
-
-  prove every rival: Rival {
-    if rival.is_fair_to_selection(rail, placed, selected) {
-      rival.does_no_better(labels, rail, placed)
-    }
-  } by {
-    beaten_does_no_better(labels, rail, placed, rival)
-  }
-}
-
-proof fn beaten_does_no_better(labels: [Label], rail: Rail, placed: [Placement], rival: Rival) {
-  require rival.is_beaten(labels, rail, placed)
-  claim rival.does_no_better(labels, rail, placed)
-
-  losses_add_up(labels, rail, placed, rival)
-  if rival.parts == 1 { whole_loss(labels, rail, placed, rival) }
-}
-
 proof fn packed_overhang_is_forced(
   rail: Rail,
   placed: [Placement],
@@ -299,5 +273,5 @@ proof fn selection_is_tidy(
   claim rest_move_least(labels, rail, placed, selected)
 
   packed_overhang_is_forced(rail, placed, selected, overhang)
-  unbeaten_rest_move_least(labels, rail, placed, selected)
+  beaten_rivals_do_no_better(labels, rail, placed)
 }

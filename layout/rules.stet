@@ -262,40 +262,37 @@ spec fn cost(labels: [Label], rail: Rail, index: Int, start: Int, parts: Int) ->
   importance_of(labels, index) * (movement * movement)
 }
 
-// No fair layout in whole units has less weighted squared movement.
-spec fn moves_least(labels: [Label], rail: Rail, placed: [Placement], held: Size?) -> Bool {
-  every rival: Rival {
-    if rival.parts == 1 and rival.is_fair(rail, placed, held) {
-      placed.sum(each => cost(labels, rail, each.index, each.start, 1))
-        <= placed.sum(each => cost(labels, rail, each.index, rival.start(each), 1))
-    }
-  }
+// In whole units, it has more weighted squared movement than ours, or else it ties and has no label
+// further along the rail. That's what rounding a half up comes to, and it leaves each label only
+// one place.
+spec fn Rival.loses_in_whole_units(self, labels: [Label], rail: Rail, placed: [Placement]) -> Bool {
+  ours = placed.sum(each => cost(labels, rail, each.index, each.start, 1))
+  theirs = placed.sum(each => cost(labels, rail, each.index, @start(each), 1))
+  ours < theirs or (ours == theirs and every each in placed { @start(each) <= each.start })
 }
 
-// Taken in whole units, it has the same weighted squared movement as ours.
-spec fn Rival.ties(self, labels: [Label], rail: Rail, placed: [Placement]) -> Bool {
-  placed.sum(each => cost(labels, rail, each.index, @start(each), 1))
-    == placed.sum(each => cost(labels, rail, each.index, each.start, 1))
+// It gains nothing by being more than half a unit from ours. So only rounding separates ours from
+// the best that there is in fractions of a unit.
+spec fn Rival.gains_only_by_rounding(
+  self,
+  labels: [Label],
+  rail: Rail,
+  placed: [Placement],
+) -> Bool {
+  placed.sum(each => cost(labels, rail, each.index, @start_near(each), @parts))
+    <= placed.sum(each => cost(labels, rail, each.index, @start(each), @parts))
 }
 
-// No fair layout in whole units that ties with ours has any label further along the rail. That's
-// what rounding a half up comes to, and with `moves_least` it leaves each label only one place.
-spec fn is_last_of_equals(labels: [Label], rail: Rail, placed: [Placement], held: Size?) -> Bool {
-  every rival: Rival {
-    if rival.parts == 1 and rival.is_fair(rail, placed, held) and rival.ties(labels, rail, placed) {
-      every each in placed { rival.start(each) <= each.start }
-    }
-  }
+// This is what "the labels move least" means for every call. Only the rivals that count differ.
+spec fn Rival.does_no_better(self, labels: [Label], rail: Rail, placed: [Placement]) -> Bool {
+  @gains_only_by_rounding(labels, rail, placed)
+    and (@parts != 1 or @loses_in_whole_units(labels, rail, placed))
 }
 
-// A fair layout in fractions of a unit gains nothing by being more than half a unit from ours. So
-// only rounding separates ours from the best that there is.
-spec fn is_rounded_best(labels: [Label], rail: Rail, placed: [Placement], held: Size?) -> Bool {
+// No rival does better on the rail, with any held label where it is.
+spec fn all_move_least(labels: [Label], rail: Rail, placed: [Placement], held: Size?) -> Bool {
   every rival: Rival {
-    if rival.is_fair(rail, placed, held) {
-      placed.sum(each => cost(labels, rail, each.index, rival.start_near(each), rival.parts))
-        <= placed.sum(each => cost(labels, rail, each.index, rival.start(each), rival.parts))
-    }
+    if rival.is_fair(rail, placed, held) { rival.does_no_better(labels, rail, placed) }
   }
 }
 
@@ -437,7 +434,7 @@ spec fn Rival.is_fair_to_selection(
     and @keeps_choices(placed, selected, selected.size)
 }
 
-// This says of those rivals what `moves_least`, `is_last_of_equals` and `is_rounded_best` do.
+// None of those rivals does better.
 spec fn rest_move_least(
   labels: [Label],
   rail: Rail,
@@ -449,14 +446,6 @@ spec fn rest_move_least(
       rival.does_no_better(labels, rail, placed)
     }
   }
-}
-
-spec fn Rival.does_no_better(self, labels: [Label], rail: Rail, placed: [Placement]) -> Bool {
-  ours = placed.sum(each => cost(labels, rail, each.index, each.start, 1))
-  theirs = placed.sum(each => cost(labels, rail, each.index, @start(each), @parts))
-  rounded = placed.sum(each => cost(labels, rail, each.index, @start_near(each), @parts))
-  is_no_further = every each in placed { @start(each) <= each.start }
-  rounded <= theirs and (@parts != 1 or ours < theirs or (ours == theirs and is_no_further))
 }
 
 spec fn shown_in(layout: Layout) -> [Size] { layout.placed.map(each => each.index) }
