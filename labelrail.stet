@@ -121,7 +121,7 @@ pub fn spread_around(labels: [Label], rail: Rail, held: Size) -> Layout fails He
   claim if succeeds { result.dropped.is_sorted() }
   claim if succeeds {
     every index in result.dropped {
-      is_crowded_out_around(labels, rail, indexes_in(result.placed), index, held)
+      is_crowded_out_around(labels, rail, as_ints(indexes_in(result.placed)), index, held)
     }
   }
 
@@ -147,20 +147,19 @@ pub fn spread_around(labels: [Label], rail: Rail, held: Size) -> Layout fails He
   spec after = later
   placed = earlier + [pivot] + later
 
-  spec shown = placed.map(each => each.index)
-  prove shown == before.map(each => each.index) + [held] + after.map(each => each.index)
+  spec shown = indexes_in(placed)
+  prove shown == indexes_in(before) + [held] + indexes_in(after)
   prove is_permutation(shown, chosen.kept + [held])
-  prove indexes_in(placed) == as_ints(shown)
   prove as_ints(chosen.kept + [held]) == as_ints(chosen.kept) + [Int(held)]
 
   // Without this step, the search for the next one only just finishes.
   proof permutation_map(shown, chosen.kept + [held], index => Int(index))
-  proof fits_with_held(labels, rail, indexes_in(placed), as_ints(chosen.kept), held)
+  proof fits_with_held(labels, rail, as_ints(indexes_in(placed)), as_ints(chosen.kept), held)
   proof nearest_cut_swaps_least(labels, rail, before, pivot, after, cut)
   prove every index in chosen.dropped {
-    is_crowded_out_around(labels, rail, indexes_in(placed), index, held)
+    is_crowded_out_around(labels, rail, as_ints(indexes_in(placed)), index, held)
   } by {
-    stays_crowded_out(labels, rail, indexes_in(placed), as_ints(chosen.kept), index, held)
+    stays_crowded_out(labels, rail, as_ints(indexes_in(placed)), as_ints(chosen.kept), index, held)
   }
 
   prove every rival: Rival {
@@ -263,11 +262,11 @@ pub proof fn selecting_loses_nothing(
   overhang: Overhang,
 ) {
   require every index in selected {
-    index < labels.size and shown_in(spread(labels, rail)).has(index)
+    index < labels.size and indexes_in(spread(labels, rail).placed).has(index)
   }
 
-  claim shown_in(spread_selected(labels, rail, selected, overhang))
-    == shown_in(spread(labels, rail))
+  claim indexes_in(spread_selected(labels, rail, selected, overhang).placed)
+    == indexes_in(spread(labels, rail).placed)
 
   plain = spread(labels, rail)
   if plain.placed.size > 0 {
@@ -298,10 +297,10 @@ pub proof fn adding_from_the_rail_moves_no_choice(
   spec before = spread_selected(labels, rail, selected[..count], overhang)
   spec after = spread_selected(labels, rail, selected, overhang)
 
-  require every index in selected[count..] { shown_in(before).has(index) }
+  require every index in selected[count..] { indexes_in(before.placed).has(index) }
   require selected_are_on_rail(rail, before.placed, selected)
 
-  claim shown_in(after) == shown_in(before)
+  claim indexes_in(after.placed) == indexes_in(before.placed)
   claim every at, each in before.placed {
     if is_selected(selected[..count], each.index) { after.placed[at] == each }
   }
@@ -354,12 +353,12 @@ pub proof fn dragging_shows_what_selecting_does(
   overhang: Overhang,
 ) {
   require dragged < labels.size
-  claim shown_in(spread_dragged(labels, rail, dragged, pointer, overhang))
-    == shown_in(spread_selected(labels, rail, [dragged], overhang))
+  claim indexes_in(spread_dragged(labels, rail, dragged, pointer, overhang).placed)
+    == indexes_in(spread_selected(labels, rail, [dragged], overhang).placed)
 
   kept = choose(labels, rail, [dragged], rail.length + rail.gap).kept
-  dragging = shown_in(spread_dragged(labels, rail, dragged, pointer, overhang))
-  selecting = shown_in(spread_selected(labels, rail, [dragged], overhang))
+  dragging = indexes_in(spread_dragged(labels, rail, dragged, pointer, overhang).placed)
+  selecting = indexes_in(spread_selected(labels, rail, [dragged], overhang).placed)
   prove is_permutation(dragging, kept)
   prove is_permutation(selecting, kept)
   same_members_sorted(dragging, selecting, (a, b) => comes_before(labels, a, b))
@@ -426,7 +425,7 @@ fn arrange(
   proved require every index: Size { indexes.count_of(index) <= 1 }
   proved require 0 <= stretch.from <= stretch.to <= rail.length + rail.gap
   proved require indexes.sum(index => room_for(labels, rail, index)) <= stretch.to - stretch.from
-  claim is_permutation(result.map(each => each.index), indexes)
+  claim is_permutation(indexes_in(result), indexes)
   claim every each in result { indexes.has(each.index) }
   claim are_spaced(labels, rail, result, stretch.from, stretch.to - rail.gap)
   claim keep_list_order(labels, result, none)

@@ -31,7 +31,7 @@ proof fn layout_needs_room(labels: [Label], rail: Rail, placed: [Placement]) {
   claim if shows_all(labels, rail, placed, none) { all_fit(labels, rail) }
 
   if not shows_all(labels, rail, placed, none) { return }
-  shown = indexes_in(placed)
+  shown = as_ints(indexes_in(placed))
   permutation_sum(shown, range_list(0, labels.size), index => room_for(labels, rail, index))
   room_adds_up(labels, rail, labels.size)
   if placed.size > 0 { run_needs_its_room(labels, rail, placed, 0, placed.size) }
@@ -84,7 +84,7 @@ proof fn hold_needs_room(labels: [Label], rail: Rail, placed: [Placement], held:
   }
 
   if not shows_all(labels, rail, placed, held) { return }
-  shown = indexes_in(placed)
+  shown = as_ints(indexes_in(placed))
   prove range_list(0, labels.size)[held] == held
   prove shown.has(held)
   at = shown.find(held) else 0

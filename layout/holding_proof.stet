@@ -147,7 +147,7 @@ proof fn nearest_cut_swaps_least(
   }
 
   require every cut in 0..=labels.size {
-    if fit_around(labels, rail, indexes_in(placed), held, cut) {
+    if fit_around(labels, rail, as_ints(indexes_in(placed)), held, cut) {
       min(held, cut) <= chosen <= max(held, cut)
     }
   }

@@ -10,12 +10,12 @@ proof fn same_room_ahead(
   placed: [Placement],
   dropped: Int,
 ) {
-  require is_permutation(placed.map(each => each.index), kept)
+  require is_permutation(indexes_in(placed), kept)
   claim placed.sum(each => room_ahead(labels, rail, selected, each.index, dropped))
     == kept.sum(each => room_ahead(labels, rail, selected, each, dropped))
 
   permutation_sum(
-    placed.map(each => each.index),
+    indexes_in(placed),
     kept,
     each => room_ahead(labels, rail, selected, each, dropped),
   )
@@ -28,7 +28,7 @@ proof fn placing_keeps_the_room(
   kept: [Size],
   placed: [Placement],
 ) {
-  require is_permutation(placed.map(each => each.index), kept)
+  require is_permutation(indexes_in(placed), kept)
   claim placed.sum(each => room_for(labels, rail, each.index))
     == kept.sum(index => room_for(labels, rail, index))
   claim every index: Size {
@@ -38,7 +38,7 @@ proof fn placing_keeps_the_room(
     same_room_ahead(labels, rail, selected, kept, placed, index)
   }
 
-  permutation_sum(placed.map(each => each.index), kept, index => room_for(labels, rail, index))
+  permutation_sum(indexes_in(placed), kept, index => room_for(labels, rail, index))
 }
 
 proof fn spaced_labels_never_collide(
@@ -58,5 +58,3 @@ proof fn has_no_repeats(indexes: [Size]) {
     every a in 0..b { indexes[a] != indexes[b] }
   }
 }
-
-spec fn as_ints(indexes: [Size]) -> [Int] { indexes.map(index => Int(index)) }

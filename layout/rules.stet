@@ -64,8 +64,10 @@ spec fn is_clear_of(first: Placement, second: Placement) -> Bool {
     and first.connector.to <= second.connector.to
 }
 
+spec fn indexes_in(placed: [Placement]) -> [Size] { placed.map(each => each.index) }
+
 spec fn mentions(layout: Layout, index: Size) -> Int {
-  layout.placed.map(each => each.index).count_of(index) + layout.dropped.count_of(index)
+  indexes_in(layout.placed).count_of(index) + layout.dropped.count_of(index)
 }
 
 // Each label is either placed or dropped, once, and there's nothing else in the layout.
@@ -113,6 +115,9 @@ spec fn room_after(labels: [Label], rail: Rail, index: Int, held: Int, cut: Int)
   }
 }
 
+// The terms for holding take Ints, since they're also given `range_list` for all of the labels.
+spec fn as_ints(indexes: [Size]) -> [Int] { indexes.map(index => Int(index)) }
+
 // Those on each side of the held label fit between it and that end of the rail, with a gap each.
 spec fn fit_around(labels: [Label], rail: Rail, indexes: [Int], held: Int, cut: Int) -> Bool {
   start = target_of(labels, held) - anchor_offset(labels, rail, held)
@@ -125,12 +130,10 @@ spec fn can_fit_around(labels: [Label], rail: Rail, indexes: [Int], held: Int) -
   any cut in 0..=labels.size { fit_around(labels, rail, indexes, held, cut) }
 }
 
-spec fn indexes_in(placed: [Placement]) -> [Int] { placed.map(each => Int(each.index)) }
-
 // The held label and another are out of the list's order only if every cut that fits swaps them.
 spec fn swaps_only_if_forced(labels: [Label], rail: Rail, placed: [Placement], held: Int) -> Bool {
   every cut in 0..=labels.size {
-    if fit_around(labels, rail, indexes_in(placed), held, cut) {
+    if fit_around(labels, rail, as_ints(indexes_in(placed)), held, cut) {
       every b in 0..placed.size {
         every a in 0..b {
           comes_before(labels, placed[a].index, placed[b].index)
@@ -145,7 +148,7 @@ spec fn swaps_only_if_forced(labels: [Label], rail: Rail, placed: [Placement], h
 // It's a way to show every label: in order, apart, on the rail and with any held one on its target.
 // That one may be anywhere among those that share its target.
 spec fn shows_all(labels: [Label], rail: Rail, placed: [Placement], held: Size?) -> Bool {
-  is_permutation(indexes_in(placed), range_list(0, labels.size))
+  is_permutation(as_ints(indexes_in(placed)), range_list(0, labels.size))
     and are_spaced(labels, rail, placed, 0, rail.length)
     and keep_list_order(labels, placed, held)
     and every each in placed {
@@ -447,5 +450,3 @@ spec fn rest_move_least(
     }
   }
 }
-
-spec fn shown_in(layout: Layout) -> [Size] { layout.placed.map(each => each.index) }

@@ -77,7 +77,7 @@ fn arrange_selected(
   proved require every index: Size { indexes.count_of(index) <= 1 }
   proved require indexes.sum(index => room_for(labels, rail, index)) <= rail.length + rail.gap
   proved require every index in selected { index < labels.size }
-  claim is_permutation(result.map(each => each.index), indexes)
+  claim is_permutation(indexes_in(result), indexes)
   claim are_spaced(labels, rail, result, -overhang.before, rail.length + overhang.after)
   claim selected_are_on_rail(rail, result, selected)
   claim selected_are_nearest(labels, rail, result, selection)
@@ -110,7 +110,7 @@ fn pin_selected(
   proved require every index in order { index < labels.size }, turns.are_of(labels, selected)
   proved require every at in 1..order.size { comes_before(labels, order[at - 1], order[at]) }
   proved require order.sum(index => room_for(labels, rail, index)) <= rail.length + rail.gap
-  claim result.map(each => each.index) == order
+  claim indexes_in(result) == order
   claim are_spaced(
     labels,
     rail,
@@ -220,7 +220,7 @@ fn settle_rest(
   proved require turns.are_of(labels, selected)
   proved require every at in 1..order.size { comes_before(labels, order[at - 1], order[at]) }
   proved require is_draft(labels, rail, selected, overhang, order, pinned)
-  claim result.map(each => each.index) == order
+  claim indexes_in(result) == order
   claim follows_draft(selected, pinned, result)
   claim are_spaced(labels, rail, result, -overhang.before, rail.length + overhang.after)
   claim overhangs_are_packed(rail, result, selected)
@@ -266,7 +266,7 @@ fn settle_between(
   proved require needed <= rail.length + rail.gap
   proved require if previous is some(pin) { 0 <= pin.end <= pooling.max_value - rail.gap - needed }
   proved require if next is some(pin) { 0 <= pin.start <= rail.length }
-  claim result.map(each => each.index) == run
+  claim indexes_in(result) == run
   claim is_run_between(labels, rail, result, previous, next)
   claim if previous is none and next is none {
     result == settle(labels, run, rail, Stretch { from: 0, to: rail.length + rail.gap })

@@ -103,7 +103,7 @@ proof fn run_has_room(
   claim room <= rail.length + rail.gap
   claim from + room <= to
 
-  prove order[placed.size..end] == pinned[placed.size..end].map(each => each.index)
+  prove order[placed.size..end] == indexes_in(pinned[placed.size..end])
   prove order == order[..placed.size] + order[placed.size..end] + order[end..]
   if placed.size < end { run_needs_its_room(labels, rail, pinned, placed.size, end) }
 }
@@ -122,7 +122,7 @@ proof fn run_and_pin_join(
   require is_draft(labels, rail, selected, overhang, order, pinned)
   require is_done_before(labels, rail, selected, overhang, pinned, placed, at)
   require at < pinned.size, is_selected(selected, pinned[at].index)
-  require run.map(each => each.index) == order[placed.size..at]
+  require indexes_in(run) == order[placed.size..at]
   require is_run_between(labels, rail, run, placed.last(), pinned[at])
   claim is_done_before(
     labels,
@@ -151,9 +151,9 @@ proof fn last_run_joins(
 ) {
   require is_draft(labels, rail, selected, overhang, order, pinned)
   require is_done_before(labels, rail, selected, overhang, pinned, placed, pinned.size)
-  require run.map(each => each.index) == order[placed.size..]
+  require indexes_in(run) == order[placed.size..]
   require is_run_between(labels, rail, run, placed.last(), none)
-  claim (placed + run).map(each => each.index) == order
+  claim indexes_in(placed + run) == order
   claim follows_draft(selected, pinned, placed + run)
   claim are_spaced(labels, rail, placed + run, -overhang.before, rail.length + overhang.after)
 

@@ -12,7 +12,7 @@ fn settle(labels: [Label], order: [Size], rail: Rail, stretch: Stretch) -> List<
   proved require -pooling.max_value <= stretch.from, stretch.to <= pooling.max_value
   proved require order.sum(index => room_for(labels, rail, index)) <= rail.length + rail.gap
   proved require order.sum(index => room_for(labels, rail, index)) <= stretch.to - stretch.from
-  claim result.map(each => each.index) == order
+  claim indexes_in(result) == order
   claim are_spaced(labels, rail, result, stretch.from, stretch.to - rail.gap)
   claim is_settled(labels, rail, result, stretch.from, stretch.to - rail.gap)
 

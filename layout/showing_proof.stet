@@ -61,21 +61,28 @@ proof fn crowded_out_of_both(
 ) {
   require is_chosen(labels, rail, selected, layout), layout.dropped.has(dropped)
   require room_of(labels, rail, other.placed) <= rail.length + rail.gap
-  require every index in shown_in(layout) {
-    shown_in(other).has(index) or not has_priority(labels, selected, index, dropped)
+  require every index in indexes_in(layout.placed) {
+    indexes_in(other.placed).has(index) or not has_priority(labels, selected, index, dropped)
   }
 
-  claim not shown_in(other).has(dropped)
+  claim not indexes_in(other.placed).has(dropped)
 
-  if shown_in(other).has(dropped) {
-    some_need_less_room(labels, rail, selected, shown_in(layout), shown_in(other), dropped)
+  if indexes_in(other.placed).has(dropped) {
+    some_need_less_room(
+      labels,
+      rail,
+      selected,
+      indexes_in(layout.placed),
+      indexes_in(other.placed),
+      dropped,
+    )
   }
 }
 
 // `selected` begins with the `earlier` choices, and adds only labels that `before` shows.
 spec fn adds_only_shown(earlier: [Size], selected: [Size], before: Layout) -> Bool {
   earlier.size <= selected.size and every turn, index in selected {
-    if turn < earlier.size { earlier[turn] == index } else { shown_in(before).has(index) }
+    if turn < earlier.size { earlier[turn] == index } else { indexes_in(before.placed).has(index) }
   }
 }
 
@@ -91,11 +98,11 @@ proof fn both_show_or_drop(
   require is_chosen(labels, rail, earlier, before), is_chosen(labels, rail, selected, after)
   require adds_only_shown(earlier, selected, before)
   decreases (turn_of(selected, index), 10_000_000_000 - importance_of(labels, index), index)
-  claim shown_in(before).has(index) == shown_in(after).has(index)
+  claim indexes_in(before.placed).has(index) == indexes_in(after.placed).has(index)
 
   prove every ahead: Size {
     if has_priority(labels, selected, ahead, index) {
-      shown_in(before).has(ahead) == shown_in(after).has(ahead)
+      indexes_in(before.placed).has(ahead) == indexes_in(after.placed).has(ahead)
     }
   } by {
     both_show_or_drop(labels, rail, earlier, selected, before, after, ahead)
@@ -124,11 +131,17 @@ proof fn both_show_the_same(
   require is_chosen(labels, rail, earlier, before), is_chosen(labels, rail, selected, after)
   require keep_list_order(labels, before.placed, none), keep_list_order(labels, after.placed, none)
   require adds_only_shown(earlier, selected, before)
-  claim shown_in(before) == shown_in(after)
+  claim indexes_in(before.placed) == indexes_in(after.placed)
 
-  prove every index: Size { shown_in(before).has(index) == shown_in(after).has(index) } by {
+  prove every index: Size {
+    indexes_in(before.placed).has(index) == indexes_in(after.placed).has(index)
+  } by {
     both_show_or_drop(labels, rail, earlier, selected, before, after, index)
   }
 
-  same_members_sorted(shown_in(before), shown_in(after), (a, b) => comes_before(labels, a, b))
+  same_members_sorted(
+    indexes_in(before.placed),
+    indexes_in(after.placed),
+    (a, b) => comes_before(labels, a, b),
+  )
 }
