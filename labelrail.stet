@@ -12,7 +12,7 @@ must terminate
 part layout/adding_proof, layout/dragging_proof, layout/dropping, layout/fitting_proof
 part layout/holding_proof, layout/lemmas, layout/movement_proof, layout/nearness_proof
 part layout/rest_proof, layout/rules
-part layout/selecting, layout/selecting_proof, layout/settling, layout/showing_proof
+part layout/selecting, layout/selecting_proof, layout/settling, layout/showing_proof, layout/terms
 
 import ./layout/pinning
 import ./layout/pooling
@@ -207,7 +207,7 @@ pub fn spread_selected(
     is_crowded_out(labels, rail, selected, result.placed, index, rail.length)
   }
 
-  claim result.placed.sum(each => room_for(labels, rail, each.index)) <= rail.length + rail.gap
+  claim room_of(labels, rail, result.placed) <= rail.length + rail.gap
   claim result.dropped.is_empty() == all_fit(labels, rail)
   claim drops_only_if_forced(labels, rail, result, none)
 
@@ -244,7 +244,7 @@ pub fn spread_dragged(
     is_crowded_out(labels, rail, [dragged], result.placed, index, rail.length)
   }
 
-  claim result.placed.sum(each => room_for(labels, rail, each.index)) <= rail.length + rail.gap
+  claim room_of(labels, rail, result.placed) <= rail.length + rail.gap
   claim result.dropped.is_empty() == all_fit(labels, rail)
   claim drops_only_if_forced(labels, rail, result, none)
 

@@ -3,21 +3,6 @@
 
 part of labelrail
 
-spec fn keep_their_gaps(labels: [Label], rail: Rail, placed: [Placement]) -> Bool {
-  (every each in placed { each.end == each.start + size_of(labels, each.index) })
-    and every at in 1..placed.size { placed[at - 1].end + rail.gap <= placed[at].start }
-}
-
-// The labels in from..to lie between the start of the first and the end of the last.
-proof fn run_needs_its_room(labels: [Label], rail: Rail, placed: [Placement], from: Int, to: Int) {
-  require keep_their_gaps(labels, rail, placed), 0 <= from < to <= placed.size
-  decreases to
-  claim placed[from..to].sum(each => room_for(labels, rail, each.index))
-    <= placed[to - 1].end + rail.gap - placed[from].start
-
-  if from < to - 1 { run_needs_its_room(labels, rail, placed, from, to - 1) }
-}
-
 proof fn room_adds_up(labels: [Label], rail: Rail, count: Int) {
   require 0 <= count <= labels.size
   decreases count

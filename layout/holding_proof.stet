@@ -28,11 +28,6 @@ spec fn take_their_room(
       == indexes.sum(index => room_after(labels, rail, index, held, cut))
 }
 
-proof fn fits_in_any_order(labels: [Label], rail: Rail, a: [Int], b: [Int], held: Int, cut: Int) {
-  require is_permutation(a, b)
-  claim fit_around(labels, rail, a, held, cut) == fit_around(labels, rail, b, held, cut)
-}
-
 // The held label takes no room from either side.
 proof fn fits_with_held(labels: [Label], rail: Rail, shown: [Int], kept: [Int], held: Int) {
   require is_permutation(shown, kept + [held])

@@ -3,32 +3,6 @@
 
 part of labelrail
 
-// What a rival pays for having a label more than half a unit from ours.
-spec fn Rival.loss(self, labels: [Label], rail: Rail, each: Placement) -> Int {
-  opaque
-  cost(labels, rail, each.index, @start(each), @parts)
-    - cost(labels, rail, each.index, @start_near(each), @parts)
-}
-
-spec fn Rival.nudge(self, each: Placement) -> Int { @start(each) - @start_near(each) }
-
-// It gains nothing, and loses something if it has any label more than half a unit after ours.
-spec fn Rival.is_beaten(self, labels: [Label], rail: Rail, placed: [Placement]) -> Bool {
-  loss = placed.sum(each => @loss(labels, rail, each))
-  loss >= 0 and every each in placed { loss >= @nudge(each) }
-}
-
-spec fn is_settled(labels: [Label], rail: Rail, placed: [Placement], from: Int, to: Int) -> Bool {
-  opaque
-  every rival: Rival {
-    if rival.is_spaced(rail, placed, from, to) { rival.is_beaten(labels, rail, placed) }
-  }
-}
-
-spec fn movement_of(labels: [Label], rail: Rail, each: Placement) -> Int {
-  each.start + anchor_offset(labels, rail, each.index) - target_of(labels, each.index)
-}
-
 // Each label has its point's weight, and has moved as far as its shift is from its point.
 spec fn stand_for(
   labels: [Label],
@@ -209,24 +183,6 @@ proof fn beaten_rivals_do_no_better(labels: [Label], rail: Rail, placed: [Placem
     losses_add_up(labels, rail, placed, rival)
     if rival.parts == 1 { whole_loss(labels, rail, placed, rival) }
   }
-}
-
-proof fn rival_keeps_order(
-  rail: Rail,
-  placed: [Placement],
-  rival: Rival,
-  from: Int,
-  to: Int,
-  a: Int,
-  b: Int,
-) {
-  require rival.is_spaced(rail, placed, from, to), every each in placed { each.start <= each.end }
-  require 0 <= a < b < placed.size
-  decreases b
-  claim rival.start(placed[a]) + rival.parts * (placed[a].end - placed[a].start + rail.gap)
-    <= rival.start(placed[b])
-
-  if a < b - 1 { rival_keeps_order(rail, placed, rival, from, to, a, b - 1) }
 }
 
 // No rival can pass the held label, so it has to beat each side on that side's own stretch.

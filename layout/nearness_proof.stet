@@ -98,28 +98,6 @@ proof fn shift_is_stopped(
   }
 }
 
-// A rival can't have tightly packed labels any closer together than we do.
-proof fn tight_labels_push(
-  rail: Rail,
-  placed: [Placement],
-  rival: Rival,
-  from: Int,
-  to: Int,
-  first: Int,
-  last: Int,
-) {
-  require rival.parts == 1,
-    rival.is_spaced(rail, placed, from, to),
-    are_tight(rail, placed, first, last)
-  decreases last
-  claim rival.start(placed[first]) - placed[first].start
-    <= rival.start(placed[last]) - placed[last].start
-
-  if first < last {
-    tight_labels_push(rail, placed, rival, from, to, first, last - 1)
-  }
-}
-
 proof fn stopped_is_nearest(
   labels: [Label],
   rail: Rail,

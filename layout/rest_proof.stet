@@ -3,18 +3,6 @@
 
 part of labelrail
 
-spec fn is_rest_settled(
-  labels: [Label],
-  rail: Rail,
-  placed: [Placement],
-  selected: [Size],
-) -> Bool {
-  opaque
-  every rival: Rival {
-    if rival.is_fair_to_selection(rail, placed, selected) { rival.is_beaten(labels, rail, placed) }
-  }
-}
-
 // It's empty, or its last label is a selected one that's on the rail.
 spec fn ends_at_pin(rail: Rail, placed: [Placement], selected: [Size]) -> Bool {
   last = placed.last() else return true

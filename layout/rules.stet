@@ -12,6 +12,12 @@ spec fn room_for(labels: [Label], rail: Rail, index: Int) -> Int {
   size_of(labels, index) + rail.gap
 }
 
+spec fn room_of(labels: [Label], rail: Rail, placed: [Placement]) -> Int {
+  claim result >= 0
+
+  placed.sum(each => room_for(labels, rail, each.index))
+}
+
 // How far into a label its anchor is.
 spec fn anchor_offset(labels: [Label], rail: Rail, index: Int) -> Int {
   if rail.anchor == :center { size_of(labels, index) / 2 } else { 0 }

@@ -18,13 +18,6 @@ spec fn is_draft(
     and selected_are_on_rail(rail, pinned, selected)
 }
 
-// `placed` has the first few labels of the draft, and has moved no selected one.
-spec fn follows_draft(selected: [Size], pinned: [Placement], placed: [Placement]) -> Bool {
-  placed.size <= pinned.size and every at, each in placed {
-    each.index == pinned[at].index and (each == pinned[at] or not is_selected(selected, each.index))
-  }
-}
-
 // `placed` has the labels up to the last selected one before `end`.
 spec fn is_done_before(
   labels: [Label],
@@ -40,37 +33,6 @@ spec fn is_done_before(
     and are_spaced(labels, rail, placed, -overhang.before, rail.length + overhang.after)
     and (placed.size == 0 or is_selected(selected, placed[placed.size - 1].index))
     and every at in placed.size..end { not is_selected(selected, pinned[at].index) }
-}
-
-spec fn room_of(labels: [Label], rail: Rail, run: [Placement]) -> Int {
-  claim result >= 0
-
-  run.sum(each => room_for(labels, rail, each.index))
-}
-
-// The part of the rail between a run's neighbors, which grows past an end if it must.
-spec fn bounds_between(
-  labels: [Label],
-  rail: Rail,
-  run: [Placement],
-  previous: Placement?,
-  next: Placement?,
-) -> (Int, Int) {
-  room = room_of(labels, rail, run)
-  limit = next?.start else (rail.length + rail.gap)
-  from = if previous is some(pin) { pin.end + rail.gap } else { min(0, limit - room) }
-  (from, max(limit, from + room) - rail.gap)
-}
-
-spec fn is_run_between(
-  labels: [Label],
-  rail: Rail,
-  run: [Placement],
-  previous: Placement?,
-  next: Placement?,
-) -> Bool {
-  (from, to) = bounds_between(labels, rail, run, previous, next)
-  are_spaced(labels, rail, run, from, to) and is_settled(labels, rail, run, from, to)
 }
 
 // The next run fits between its neighbors, or the ends of the overhangs, since it did in the draft.
