@@ -170,7 +170,7 @@ proof fn selected_stay_nearest(
 ) {
   spec selected = selection.indexes
 
-  require placed.size == pinned.size, follows_draft(selected, pinned, placed)
+  require placed.size == pinned.size, follows_pinned(selected, pinned, placed)
   require keep_their_gaps(labels, rail, pinned), keep_their_gaps(labels, rail, placed)
   require selected_are_nearest(labels, rail, pinned, selection)
 

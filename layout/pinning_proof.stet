@@ -36,7 +36,8 @@ spec fn is_fair_to(wishes: [Wish], block: Block, at: Int) -> Bool {
     and (wish.value >= block.level or has_turn_by(wishes, block.from, at, wish.turn))
 }
 
-spec fn is_spread(block: Block, levels: [Value], low: Int, high: Int) -> Bool {
+// `levels` gives the whole block its own level, cut off at the limits.
+spec fn is_at_its_level(block: Block, levels: [Value], low: Int, high: Int) -> Bool {
   block.to <= levels.size
     and every at in block.from..block.to { levels[at] == max(low, min(block.level, high)) }
 }
@@ -54,7 +55,8 @@ proof fn only_turns_stop(
     0 <= at < end_of(blocks, count),
     levels.size == wishes.size,
     low <= high
-  require are_pooled(wishes, blocks), every block in blocks { is_spread(block, levels, low, high) }
+  require are_pooled(wishes, blocks),
+    every block in blocks { is_at_its_level(block, levels, low, high) }
   decreases count
   claim wishes[at].value <= levels[at] or levels[at] == high or is_stopped_above(wishes, levels, at)
   claim wishes[at].value >= levels[at] or levels[at] == low or is_stopped_below(wishes, levels, at)

@@ -54,7 +54,8 @@ spec fn are_pooled(points: [Point], blocks: [Block]) -> Bool {
     and (every b in 1..blocks.size { blocks[b - 1].level <= blocks[b].level })
 }
 
-spec fn is_spread(block: Block, levels: [Value], low: Int, high: Int) -> Bool {
+// `levels` gives the whole block its own level, cut off at the limits.
+spec fn is_at_its_level(block: Block, levels: [Value], low: Int, high: Int) -> Bool {
   block.to <= levels.size
     and every at in block.from..block.to { levels[at] == max(low, min(block.level, high)) }
 }
@@ -211,7 +212,8 @@ proof fn blocks_resist(
   count: Int,
 ) {
   require 0 <= count <= blocks.size, levels.size == points.size, low <= high
-  require are_pooled(points, blocks), every block in blocks { is_spread(block, levels, low, high) }
+  require are_pooled(points, blocks),
+    every block in blocks { is_at_its_level(block, levels, low, high) }
   decreases count
   claim if nudges.are_allowed(levels, low, high) {
     nudges.are_no_help(points, levels, end_of(blocks, count))

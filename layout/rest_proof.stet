@@ -246,7 +246,7 @@ proof fn rival_overhangs_as_far(
 }
 
 // Turns what `arrange_selected` claims into the terms that selecting and dragging both promise.
-proof fn selection_is_tidy(
+proof fn rest_overhang_and_move_least(
   labels: [Label],
   rail: Rail,
   placed: [Placement],
@@ -255,8 +255,7 @@ proof fn selection_is_tidy(
 ) {
   require are_spaced(labels, rail, placed, -overhang.before, rail.length + overhang.after)
   require overhangs_are_packed(rail, placed, selected), selected_are_on_rail(rail, placed, selected)
-  require is_rest_settled(labels, rail, placed, selected)
-  claim nothing_collides(placed)
+  require nothing_collides(placed), is_rest_settled(labels, rail, placed, selected)
   claim overhang_only_if_forced(rail, placed, selected, overhang)
   claim rest_move_least(labels, rail, placed, selected)
 

@@ -24,10 +24,18 @@ inline fn lay_out_selection(labels: [Label], rail: Rail, selection: Selection) -
   spec chosen = choice
   placed = arrange_selected(labels, choice.kept, rail, selection)
 
+  spec overhang = selection.overhang
   proof no_layout_needs_less_room(labels, rail)
   proof room_adds_up(labels, rail, labels.size)
   proof placing_keeps_the_room(labels, rail, selection.indexes, chosen.kept, placed)
-  proof selection_is_tidy(labels, rail, placed, selection.indexes, selection.overhang)
+  proof spaced_labels_never_collide(
+    labels,
+    rail,
+    placed,
+    -overhang.before,
+    rail.length + overhang.after,
+  )
+  proof rest_overhang_and_move_least(labels, rail, placed, selection.indexes, overhang)
   Layout { placed, dropped: choice.dropped.sorted() }
 }
 
@@ -219,9 +227,9 @@ fn settle_rest(
 ) -> List<Placement> {
   proved require turns.are_of(labels, selected)
   proved require every at in 1..order.size { comes_before(labels, order[at - 1], order[at]) }
-  proved require is_draft(labels, rail, selected, overhang, order, pinned)
+  proved require are_pinned(labels, rail, selected, overhang, order, pinned)
   claim indexes_in(result) == order
-  claim follows_draft(selected, pinned, result)
+  claim follows_pinned(selected, pinned, result)
   claim are_spaced(labels, rail, result, -overhang.before, rail.length + overhang.after)
   claim overhangs_are_packed(rail, result, selected)
   claim is_rest_settled(labels, rail, result, selected)

@@ -3,7 +3,7 @@
 part of labelrail
 
 // The labels have all been placed once, with the selected ones where they'll stay.
-spec fn is_draft(
+spec fn are_pinned(
   labels: [Label],
   rail: Rail,
   selected: [Size],
@@ -29,13 +29,13 @@ spec fn is_done_before(
   end: Int,
 ) -> Bool {
   placed.size <= end <= pinned.size
-    and follows_draft(selected, pinned, placed)
+    and follows_pinned(selected, pinned, placed)
     and are_spaced(labels, rail, placed, -overhang.before, rail.length + overhang.after)
     and (placed.size == 0 or is_selected(selected, placed[placed.size - 1].index))
     and every at in placed.size..end { not is_selected(selected, pinned[at].index) }
 }
 
-// The next run fits between its neighbors, or the ends of the overhangs, since it did in the draft.
+// The next run fits between its neighbors, or the ends of the overhangs, since it did in `pinned`.
 proof fn run_has_room(
   labels: [Label],
   rail: Rail,
@@ -46,7 +46,7 @@ proof fn run_has_room(
   placed: [Placement],
   end: Int,
 ) {
-  require is_draft(labels, rail, selected, overhang, order, pinned)
+  require are_pinned(labels, rail, selected, overhang, order, pinned)
   require is_done_before(labels, rail, selected, overhang, pinned, placed, end)
 
   spec room = order[placed.size..end].sum(index => room_for(labels, rail, index))
@@ -81,7 +81,7 @@ proof fn run_and_pin_join(
   run: [Placement],
   at: Int,
 ) {
-  require is_draft(labels, rail, selected, overhang, order, pinned)
+  require are_pinned(labels, rail, selected, overhang, order, pinned)
   require is_done_before(labels, rail, selected, overhang, pinned, placed, at)
   require at < pinned.size, is_selected(selected, pinned[at].index)
   require indexes_in(run) == order[placed.size..at]
@@ -111,12 +111,12 @@ proof fn last_run_joins(
   placed: [Placement],
   run: [Placement],
 ) {
-  require is_draft(labels, rail, selected, overhang, order, pinned)
+  require are_pinned(labels, rail, selected, overhang, order, pinned)
   require is_done_before(labels, rail, selected, overhang, pinned, placed, pinned.size)
   require indexes_in(run) == order[placed.size..]
   require is_run_between(labels, rail, run, placed.last(), none)
   claim indexes_in(placed + run) == order
-  claim follows_draft(selected, pinned, placed + run)
+  claim follows_pinned(selected, pinned, placed + run)
   claim are_spaced(labels, rail, placed + run, -overhang.before, rail.length + overhang.after)
 
   run_has_room(labels, rail, selected, overhang, order, pinned, placed, pinned.size)

@@ -51,8 +51,8 @@ spec fn is_rest_settled(
   }
 }
 
-// `placed` has the first few labels of the draft, and has moved no selected one.
-spec fn follows_draft(selected: [Size], pinned: [Placement], placed: [Placement]) -> Bool {
+// `placed` has the first few labels of `pinned`, and has moved no selected one.
+spec fn follows_pinned(selected: [Size], pinned: [Placement], placed: [Placement]) -> Bool {
   placed.size <= pinned.size and every at, each in placed {
     each.index == pinned[at].index and (each == pinned[at] or not is_selected(selected, each.index))
   }
