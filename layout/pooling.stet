@@ -3,6 +3,8 @@
 
 part pooling_proof
 
+import ./limits { max_list_size }
+
 // The limits keep the sums in an i128, however many points there are.
 pub const max_value = 3_000_000_000_000
 const max_weight = 10_000_000_000
@@ -74,7 +76,7 @@ fn pool(points: [Point]) -> List<Block> {
 }
 
 fn Block.single(at: Size, point: Point) -> Block {
-  proved require at < 1 << 48
+  proved require at < max_list_size
 
   Block {
     from: at,
@@ -86,7 +88,7 @@ fn Block.single(at: Size, point: Point) -> Block {
 }
 
 fn Block.merged_with(self, next: Block) -> Block {
-  proved require @to == next.from, next.to <= 1 << 48
+  proved require @to == next.from, next.to <= max_list_size
 
   weight = @weight + next.weight
   total = @total + next.total
@@ -94,7 +96,7 @@ fn Block.merged_with(self, next: Block) -> Block {
 }
 
 fn rounded_mean(total: i128, weight: i128) -> i128 {
-  proved require 1 <= weight <= (1 << 48) * max_weight
+  proved require 1 <= weight <= max_list_size * max_weight
   proved require -max_value * weight <= total <= max_value * weight
   claim (2 * result - 1) * weight <= 2 * total < (2 * result + 1) * weight
   claim -max_value <= result <= max_value

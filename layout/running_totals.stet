@@ -1,6 +1,8 @@
 // A row of slots that each hold an amount. Adding to one, or totaling those up to one, takes log n
 // steps. This is a Fenwick tree.
 
+import ./limits { max_list_size }
+
 // The longest rail, and one gap.
 pub const max_total = 2_000_000_000_000
 
@@ -100,7 +102,7 @@ spec fn is_added(before: [Int], after: [Int], slot: Int, amount: Int, end: Int) 
 
 // `at | (at + 1)` is the very next sum that covers the slot.
 proof fn next_cover(slot: Int, at: Int) {
-  require 0 <= at < 1 << 48, first_covered(at) <= slot <= at
+  require 0 <= at < max_list_size, first_covered(at) <= slot <= at
   claim at < (at | (at + 1)) <= 2 * at + 1
   claim first_covered(at | (at + 1)) <= slot
   claim every between in at + 1..(at | (at + 1)) { first_covered(between) > at }
