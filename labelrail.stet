@@ -9,10 +9,17 @@ pub module
 must not panic
 must terminate
 
-part layout/adding_proof, layout/dragging_proof, layout/dropping, layout/fitting_proof
-part layout/holding_proof, layout/lemmas, layout/movement_proof, layout/nearness_proof
-part layout/rest_proof, layout/rules
-part layout/selecting, layout/selecting_proof, layout/settling, layout/showing_proof, layout/terms
+// The terms that the claims below use.
+part layout/rules
+
+// The code behind the calls.
+part layout/dropping, layout/holding, layout/measuring, layout/selecting, layout/settling
+
+// The proofs, starting with what they share.
+part layout/terms, layout/lemmas
+part layout/adding_proof, layout/dragging_proof, layout/fitting_proof, layout/holding_proof
+part layout/movement_proof, layout/nearness_proof, layout/rest_proof, layout/selecting_proof
+part layout/showing_proof
 
 import ./layout/pinning
 import ./layout/pooling
@@ -362,114 +369,4 @@ pub proof fn dragging_shows_what_selecting_does(
   prove is_permutation(dragging, kept)
   prove is_permutation(selecting, kept)
   same_members_sorted(dragging, selecting, (a, b) => comes_before(labels, a, b))
-}
-
-fn indexes_of(labels: [Label]) -> List<Size> {
-  claim result.size == labels.size and every at in 0..result.size { result[at] == at }
-  claim every index: Size {
-    result.count_of(index) == if index < labels.size { 1 } else { 0 }
-  }
-
-  List.filled_by(labels.size, index => Size(index))
-}
-
-// Divides `indexes` into the labels that go before the held one, and those that go after it.
-fn split_around(
-  labels: [Label],
-  indexes: [Size],
-  held: Size,
-  cut: Int,
-) -> (List<Size>, List<Size>) {
-  proved require held < labels.size, 0 <= cut <= labels.size
-  proved require every index in indexes { index < labels.size and index != held }
-  claim every index in result.0 {
-    index < labels.size and index != held and goes_before(labels, index, held, cut)
-  }
-
-  claim every index in result.1 {
-    index < labels.size and index != held and not goes_before(labels, index, held, cut)
-  }
-
-  claim every index: Size {
-    result.0.count_of(index) + result.1.count_of(index) == indexes.count_of(index)
-  }
-
-  claim every rail: Rail {
-    take_their_room(labels, rail, as_ints(indexes), held, cut, result.0, result.1)
-  }
-
-  var lower = List<Size>(), higher = List<Size>()
-  for done, index in indexes {
-    invariant every each: Size {
-      lower.count_of(each) + higher.count_of(each) == indexes[..done].count_of(each)
-    }
-
-    invariant every rail: Rail {
-      take_their_room(labels, rail, as_ints(indexes[..done]), held, cut, lower, higher)
-    }
-
-    if slot_of(labels, index, held) <= cut { lower.push(index) } else { higher.push(index) }
-  }
-
-  (lower, higher)
-}
-
-// Places the labels at `indexes`, which are known to fit in the stretch.
-fn arrange(
-  labels: [Label],
-  take indexes: List<Size>,
-  rail: Rail,
-  stretch: Stretch,
-) -> List<Placement> {
-  proved require every index in indexes { index < labels.size }
-  proved require every index: Size { indexes.count_of(index) <= 1 }
-  proved require 0 <= stretch.from <= stretch.to <= rail.length + rail.gap
-  proved require indexes.sum(index => room_for(labels, rail, index)) <= stretch.to - stretch.from
-  claim is_permutation(indexes_in(result), indexes)
-  claim every each in result { indexes.has(each.index) }
-  claim are_spaced(labels, rail, result, stretch.from, stretch.to - rail.gap)
-  claim keep_list_order(labels, result, none)
-  claim is_settled(labels, rail, result, stretch.from, stretch.to - rail.gap)
-
-  settle(labels, in_rail_order(labels, indexes), rail, stretch)
-}
-
-fn in_rail_order(labels: [Label], take indexes: List<Size>) -> List<Size> {
-  proved require every index in indexes { index < labels.size }
-  proved require every index: Size { indexes.count_of(index) <= 1 }
-  claim is_permutation(result, indexes)
-  claim every index in result { index < labels.size }
-  claim every b in 0..result.size {
-    every a in 0..b { comes_before(labels, result[a], result[b]) }
-  }
-
-  var order = indexes
-  order.sort_with((a, b) => precedes(labels, a, b))
-  order
-}
-
-// The order along the rail.
-fn precedes(labels: [Label], a: Size, b: Size) -> Bool {
-  labels[a].target < labels[b].target or (labels[a].target == labels[b].target and a < b)
-}
-
-// A part of the rail that labels share. Each takes its footprint from it, so a stretch that reaches
-// the rail's end runs one gap past it.
-type Stretch { from: Int, to: Int }
-
-// The room that a label needs, with the gap that follows it.
-fn Rail.footprint(self, label: Label) -> Int { label.size + @gap }
-
-// Where a label starts if it doesn't have to move.
-fn Rail.ideal_start(self, label: Label) -> Int {
-  match @anchor {
-    :center => label.target - label.size / 2
-    :start => label.target
-  }
-}
-
-fn Rail.place(self, label: Label, index: Size, start: pooling.Value) -> Placement {
-  movement = start - @ideal_start(label)
-  connector = Connector { from: label.target, to: label.target + movement }
-  Placement { index, start, end: start + label.size, connector }
 }

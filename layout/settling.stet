@@ -1,6 +1,45 @@
-// Finds the best places for labels that are in order, and are known to fit.
+// Puts labels that are known to fit in order, and finds their best places.
 
 part of labelrail
+
+// Places the labels at `indexes`, which are known to fit in the stretch.
+fn arrange(
+  labels: [Label],
+  take indexes: List<Size>,
+  rail: Rail,
+  stretch: Stretch,
+) -> List<Placement> {
+  proved require every index in indexes { index < labels.size }
+  proved require every index: Size { indexes.count_of(index) <= 1 }
+  proved require 0 <= stretch.from <= stretch.to <= rail.length + rail.gap
+  proved require indexes.sum(index => room_for(labels, rail, index)) <= stretch.to - stretch.from
+  claim is_permutation(indexes_in(result), indexes)
+  claim every each in result { indexes.has(each.index) }
+  claim are_spaced(labels, rail, result, stretch.from, stretch.to - rail.gap)
+  claim keep_list_order(labels, result, none)
+  claim is_settled(labels, rail, result, stretch.from, stretch.to - rail.gap)
+
+  settle(labels, in_rail_order(labels, indexes), rail, stretch)
+}
+
+fn in_rail_order(labels: [Label], take indexes: List<Size>) -> List<Size> {
+  proved require every index in indexes { index < labels.size }
+  proved require every index: Size { indexes.count_of(index) <= 1 }
+  claim is_permutation(result, indexes)
+  claim every index in result { index < labels.size }
+  claim every b in 0..result.size {
+    every a in 0..b { comes_before(labels, result[a], result[b]) }
+  }
+
+  var order = indexes
+  order.sort_with((a, b) => precedes(labels, a, b))
+  order
+}
+
+// The order along the rail.
+fn precedes(labels: [Label], a: Size, b: Size) -> Bool {
+  labels[a].target < labels[b].target or (labels[a].target == labels[b].target and a < b)
+}
 
 // Picture the labels packed tightly from 0, and then each shifted forward. They keep their order
 // and their gaps exactly when no label is shifted less than the one before it. So the best shifts
