@@ -80,21 +80,14 @@ pub fn spread(labels: [Label], rail: Rail) -> Layout {
   claim result.dropped.is_empty() == all_fit(labels, rail)
   claim drops_only_if_forced(labels, rail, result, none)
 
-  proof no_layout_needs_less_room(labels, rail)
-  proof room_adds_up(labels, rail, labels.size)
-
   whole = Stretch { from: 0, to: rail.length + rail.gap }
   choice = choose(labels, rail, [], whole.to)
-  spec chosen = choice
+  spec kept = choice.kept
   placed = arrange(labels, choice.kept, rail, whole)
 
-  prove every index in chosen.dropped {
-    placed.sum(each => room_ahead(labels, rail, [], each.index, index))
-      == chosen.kept.sum(each => room_ahead(labels, rail, [], each, index))
-  } by {
-    same_room_ahead(labels, rail, [], chosen.kept, placed, index)
-  }
-
+  proof no_layout_needs_less_room(labels, rail)
+  proof room_adds_up(labels, rail, labels.size)
+  proof placing_keeps_the_room(labels, rail, [], kept, placed)
   proof spaced_labels_never_collide(labels, rail, placed, 0, rail.length)
   proof beaten_rivals_do_no_better(labels, rail, placed)
   Layout { placed, dropped: choice.dropped.sorted() }
@@ -138,46 +131,15 @@ pub fn spread_around(labels: [Label], rail: Rail, held: Size) -> Layout fails He
 
   claim if succeeds { drops_only_if_forced(labels, rail, result, held) }
 
-  proof no_hold_needs_less_room(labels, rail, held)
-
   pivot = rail.place(labels[held], held, rail.ideal_start(labels[held]))
   if pivot.start < 0 or pivot.end > rail.length { fail HeldOffRail { index: held } }
 
   (choice, cut) = choose_around(labels, rail, held, pivot.start, rail.length - pivot.end)
-  spec chosen = choice
-  (lower, higher) = split_around(labels, choice.kept, held, cut)
-  below = Stretch { from: 0, to: pivot.start }
-  above = Stretch { from: pivot.end + rail.gap, to: rail.length + rail.gap }
-  earlier = arrange(labels, lower, rail, below)
-  later = arrange(labels, higher, rail, above)
-  spec before = earlier
-  spec after = later
-  placed = earlier + [pivot] + later
+  placed = arrange_around(labels, choice.kept, rail, pivot, cut)
 
-  spec shown = indexes_in(placed)
-  prove shown == indexes_in(before) + [held] + indexes_in(after)
-  prove is_permutation(shown, chosen.kept + [held])
-  prove as_ints(chosen.kept + [held]) == as_ints(chosen.kept) + [Int(held)]
-
-  // Without this step, the search for the next one only just finishes.
-  proof permutation_map(shown, chosen.kept + [held], index => Int(index))
-  proof fits_with_held(labels, rail, as_ints(indexes_in(placed)), as_ints(chosen.kept), held)
-  proof nearest_cut_swaps_least(labels, rail, before, pivot, after, cut)
-  prove every index in chosen.dropped {
-    is_crowded_out_around(labels, rail, as_ints(indexes_in(placed)), index, held)
-  } by {
-    stays_crowded_out(labels, rail, as_ints(indexes_in(placed)), as_ints(chosen.kept), index, held)
-  }
-
-  prove every rival: Rival {
-    if rival.is_fair(rail, placed, held) { rival.is_beaten(labels, rail, placed) }
-  } by {
-    both_sides_are_unbeaten(labels, rail, before, pivot, after, rival)
-  }
-
+  proof no_hold_needs_less_room(labels, rail, held)
+  proof placing_keeps_the_room_around(labels, rail, held, choice.kept, placed)
   proof spaced_labels_never_collide(labels, rail, placed, 0, rail.length)
-  proof beaten_rivals_do_no_better(labels, rail, placed)
-
   Layout { placed, dropped: choice.dropped.sorted() }
 }
 

@@ -23,12 +23,7 @@ fn choose_around(
   }
 
   claim 0 <= result.1 <= labels.size and fit_around(labels, rail, kept_ints, held, result.1)
-  claim every cut in 0..=labels.size {
-    if fit_around(labels, rail, kept_ints, held, cut) {
-      min(held, cut) <= result.1 <= max(held, cut)
-    }
-  }
-
+  claim is_nearest_cut(labels, rail, kept_ints, held, result.1)
   claim every index in result.0.dropped {
     is_crowded_out_around(labels, rail, kept_ints, index, held)
   }
@@ -93,6 +88,42 @@ fn slot_of(labels: [Label], index: Size, held: Size) -> Int {
   if target < held_target { 0 } else if target == held_target { index + 1 } else { labels.size + 1 }
 }
 
+// Like `arrange`, on each side of `pivot`, which is the held label in its place.
+fn arrange_around(
+  labels: [Label],
+  indexes: [Size],
+  rail: Rail,
+  pivot: Placement,
+  cut: Int,
+) -> List<Placement> {
+  spec held = pivot.index
+  proved require is_true_to_label(labels, rail, pivot), movement_of(labels, rail, pivot) == 0
+  proved require 0 <= pivot.start <= pivot.end <= rail.length
+  proved require every index in indexes { index < labels.size and index != held }
+  proved require every index: Size { indexes.count_of(index) <= 1 }
+  proved require 0 <= cut <= labels.size, fit_around(labels, rail, as_ints(indexes), held, cut)
+  proved require is_nearest_cut(labels, rail, as_ints(indexes), held, cut)
+  claim is_permutation(indexes_in(result), indexes + [held])
+  claim result.has(pivot)
+  claim are_spaced(labels, rail, result, 0, rail.length)
+  claim keep_list_order(labels, result, held)
+  claim swaps_only_if_forced(labels, rail, result, held)
+  claim all_move_least(labels, rail, result, held)
+
+  (indexes_before, indexes_after) = split_around(labels, indexes, pivot.index, cut)
+  stretch_before = Stretch { from: 0, to: pivot.start }
+  stretch_after = Stretch { from: pivot.end + rail.gap, to: rail.length + rail.gap }
+  before = arrange(labels, indexes_before, rail, stretch_before)
+  after = arrange(labels, indexes_after, rail, stretch_after)
+
+  spec placed = before + [pivot] + after
+  prove indexes_in(placed) == indexes_in(before) + [held] + indexes_in(after)
+  proof placing_keeps_the_room_around(labels, rail, held, indexes, placed)
+  proof nearest_cut_swaps_least(labels, rail, before, pivot, after, cut)
+  proof settled_sides_move_least(labels, rail, before, pivot, after)
+  before + [pivot] + after
+}
+
 // Divides `indexes` into the labels that go before the held one, and those that go after it.
 fn split_around(
   labels: [Label],
@@ -118,18 +149,18 @@ fn split_around(
     take_their_room(labels, rail, as_ints(indexes), held, cut, result.0, result.1)
   }
 
-  var lower = List<Size>(), higher = List<Size>()
+  var before = List<Size>(), after = List<Size>()
   for done, index in indexes {
     invariant every each: Size {
-      lower.count_of(each) + higher.count_of(each) == indexes[..done].count_of(each)
+      before.count_of(each) + after.count_of(each) == indexes[..done].count_of(each)
     }
 
     invariant every rail: Rail {
-      take_their_room(labels, rail, as_ints(indexes[..done]), held, cut, lower, higher)
+      take_their_room(labels, rail, as_ints(indexes[..done]), held, cut, before, after)
     }
 
-    if slot_of(labels, index, held) <= cut { lower.push(index) } else { higher.push(index) }
+    if slot_of(labels, index, held) <= cut { before.push(index) } else { after.push(index) }
   }
 
-  (lower, higher)
+  (before, after)
 }

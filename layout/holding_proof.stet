@@ -19,13 +19,26 @@ spec fn take_their_room(
   indexes: [Int],
   held: Size,
   cut: Int,
-  lower: [Size],
-  higher: [Size],
+  before: [Size],
+  after: [Size],
 ) -> Bool {
-  lower.sum(index => room_for(labels, rail, index))
+  before.sum(index => room_for(labels, rail, index))
       == indexes.sum(index => room_before(labels, rail, index, held, cut))
-    and higher.sum(index => room_for(labels, rail, index))
+    and after.sum(index => room_for(labels, rail, index))
       == indexes.sum(index => room_after(labels, rail, index, held, cut))
+}
+
+// No cut that fits is nearer than the chosen one to the held label's place in the list.
+spec fn is_nearest_cut(
+  labels: [Label],
+  rail: Rail,
+  indexes: [Int],
+  held: Int,
+  chosen: Int,
+) -> Bool {
+  every cut in 0..=labels.size {
+    if fit_around(labels, rail, indexes, held, cut) { min(held, cut) <= chosen <= max(held, cut) }
+  }
 }
 
 // The held label takes no room from either side.
@@ -57,6 +70,35 @@ proof fn stays_crowded_out(
       fits_in_any_order(labels, rail, ours, theirs, held, cut)
     }
   }
+}
+
+// What was decided about the kept labels still holds once they're placed, with the held one.
+proof fn placing_keeps_the_room_around(
+  labels: [Label],
+  rail: Rail,
+  held: Size,
+  kept: [Size],
+  placed: [Placement],
+) {
+  spec shown = as_ints(indexes_in(placed))
+
+  require is_permutation(indexes_in(placed), kept + [held])
+
+  claim every cut in 0..=labels.size {
+    fit_around(labels, rail, shown, held, cut) == fit_around(labels, rail, as_ints(kept), held, cut)
+  }
+
+  claim every index: Size {
+    if is_crowded_out_around(labels, rail, as_ints(kept), index, held) {
+      is_crowded_out_around(labels, rail, shown, index, held)
+    }
+  } by {
+    stays_crowded_out(labels, rail, shown, as_ints(kept), index, held)
+  }
+
+  prove as_ints(kept + [held]) == as_ints(kept) + [Int(held)]
+  permutation_map(indexes_in(placed), kept + [held], index => Int(index))
+  fits_with_held(labels, rail, shown, as_ints(kept), held)
 }
 
 proof fn lesser_changes_nothing(
@@ -141,12 +183,60 @@ proof fn nearest_cut_swaps_least(
     each.index != held and not goes_before(labels, each.index, held, chosen)
   }
 
-  require every cut in 0..=labels.size {
-    if fit_around(labels, rail, as_ints(indexes_in(placed)), held, cut) {
-      min(held, cut) <= chosen <= max(held, cut)
-    }
-  }
+  require is_nearest_cut(labels, rail, as_ints(indexes_in(placed)), held, chosen)
 
   claim keep_list_order(labels, placed, held)
   claim swaps_only_if_forced(labels, rail, placed, held)
+}
+
+// No rival can pass the held label, so it has to beat each side on that side's own stretch.
+proof fn both_sides_are_unbeaten(
+  labels: [Label],
+  rail: Rail,
+  before: [Placement],
+  pivot: Placement,
+  after: [Placement],
+  rival: Rival,
+) {
+  require is_settled(labels, rail, before, 0, pivot.start - rail.gap)
+  require is_settled(labels, rail, after, pivot.end + rail.gap, rail.length)
+  require every each in before + [pivot] + after { each.start <= each.end }
+  require rival.is_fair(rail, before + [pivot] + after, pivot.index)
+  claim rival.is_beaten(labels, rail, before + [pivot] + after)
+
+  placed = before + [pivot] + after
+  middle = before.size
+  prove every at, each in before {
+    rival.start(each) + rival.parts * (each.end - each.start)
+      <= rival.parts * (pivot.start - rail.gap)
+  } by {
+    rival_keeps_order(rail, placed, rival, 0, rail.length, at, middle)
+  }
+
+  prove rival.is_spaced(rail, before, 0, pivot.start - rail.gap)
+  prove rival.is_spaced(rail, after, pivot.end + rail.gap, rail.length)
+}
+
+proof fn settled_sides_move_least(
+  labels: [Label],
+  rail: Rail,
+  before: [Placement],
+  pivot: Placement,
+  after: [Placement],
+) {
+  spec placed = before + [pivot] + after
+
+  require is_settled(labels, rail, before, 0, pivot.start - rail.gap)
+  require is_settled(labels, rail, after, pivot.end + rail.gap, rail.length)
+  require every each in placed { each.start <= each.end }
+
+  claim all_move_least(labels, rail, placed, pivot.index)
+
+  prove every rival: Rival {
+    if rival.is_fair(rail, placed, pivot.index) { rival.is_beaten(labels, rail, placed) }
+  } by {
+    both_sides_are_unbeaten(labels, rail, before, pivot, after, rival)
+  }
+
+  beaten_rivals_do_no_better(labels, rail, placed)
 }

@@ -185,34 +185,6 @@ proof fn beaten_rivals_do_no_better(labels: [Label], rail: Rail, placed: [Placem
   }
 }
 
-// No rival can pass the held label, so it has to beat each side on that side's own stretch.
-proof fn both_sides_are_unbeaten(
-  labels: [Label],
-  rail: Rail,
-  before: [Placement],
-  pivot: Placement,
-  after: [Placement],
-  rival: Rival,
-) {
-  require is_settled(labels, rail, before, 0, pivot.start - rail.gap)
-  require is_settled(labels, rail, after, pivot.end + rail.gap, rail.length)
-  require every each in before + [pivot] + after { each.start <= each.end }
-  require rival.is_fair(rail, before + [pivot] + after, pivot.index)
-  claim rival.is_beaten(labels, rail, before + [pivot] + after)
-
-  placed = before + [pivot] + after
-  middle = before.size
-  prove every at, each in before {
-    rival.start(each) + rival.parts * (each.end - each.start)
-      <= rival.parts * (pivot.start - rail.gap)
-  } by {
-    rival_keeps_order(rail, placed, rival, 0, rail.length, at, middle)
-  }
-
-  prove rival.is_spaced(rail, before, 0, pivot.start - rail.gap)
-  prove rival.is_spaced(rail, after, pivot.end + rail.gap, rail.length)
-}
-
 // Bringing a fair rival near to ours leaves it fair, so `gains_only_by_rounding` compares real
 // layouts.
 pub proof fn near_is_fair(

@@ -21,13 +21,13 @@ inline fn lay_out_selection(labels: [Label], rail: Rail, selection: Selection) -
   proved require every index in selection.indexes { index < labels.size }
 
   choice = choose(labels, rail, selection.indexes, rail.length + rail.gap)
-  spec chosen = choice
+  spec kept = choice.kept
   placed = arrange_selected(labels, choice.kept, rail, selection)
 
   spec overhang = selection.overhang
   proof no_layout_needs_less_room(labels, rail)
   proof room_adds_up(labels, rail, labels.size)
-  proof placing_keeps_the_room(labels, rail, selection.indexes, chosen.kept, placed)
+  proof placing_keeps_the_room(labels, rail, selection.indexes, kept, placed)
   proof spaced_labels_never_collide(
     labels,
     rail,
