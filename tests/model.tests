@@ -1,13 +1,10 @@
 // Checks whole layouts against the spec's words, using nothing of the package's but its calls.
 
-import labelrail { Anchor, Importance, Label, Layout, Overhang, Position, Rail }
-
-type Target = Int where -5 <= it <= 65
-type SmallSize = Int where 0 <= it <= 20
-type Rank = Int where 1 <= it <= 5
-type ShortLength = Int where 0 <= it <= 60
-type SmallGap = Int where 0 <= it <= 3
-type Crowd = List<(Target, SmallSize, Rank)> where it.size <= 9
+import labelrail { Anchor, Label, Layout, Overhang, Position, Rail }
+import ./crowds {
+  Crowd, HugeCrowd, ShortLength, SmallGap, SmallOverhang, SmallSize, Target, TiedCrowd,
+  WeightedCrowd, limit,
+}
 
 test "a crowded rail keeps every rule" (
   crowd: Crowd,
@@ -15,16 +12,12 @@ test "a crowded rail keeps every rule" (
   gap: SmallGap,
   anchor: Anchor,
 ) {
-  labels = crowd.map(((target, size, importance)) => Label { target, size, importance })
+  labels = crowds.small_labels(crowd)
   rail = Rail { length, gap, anchor }
   for question in questions(labels, rail) {
     if question.checked_layout() is some(layout) { question.check_movement(layout) }
   }
 }
-
-// Targets that are drawn freely are seldom equal, so these labels share a few.
-type Spot = Int where 0 <= it <= 3
-type TiedCrowd = List<(Spot, SmallSize, Rank)> where it.size <= 7
 
 test "labels that want the same few spots keep every rule" (
   crowd: TiedCrowd,
@@ -32,7 +25,7 @@ test "labels that want the same few spots keep every rule" (
   gap: SmallGap,
   anchor: Anchor,
 ) {
-  labels = crowd.map(((spot, size, importance)) => Label { target: spot * 13, size, importance })
+  labels = crowds.tied_labels(crowd, 13)
   for question in questions(labels, Rail { length, gap, anchor }) { _ = question.checked_layout() }
 }
 
@@ -44,7 +37,7 @@ test "no order of equal targets could show more labels of one size" (
   gap: SmallGap,
   anchor: Anchor,
 ) {
-  labels = crowd.map(((spot, _, importance)) => Label { target: spot * 13, size, importance })
+  labels = crowds.tied_labels(crowd, 13).map(label => Label { ..label, size })
   for question in questions(labels, Rail { length, gap, anchor }) {
     layout = question.checked_layout() else continue
     for chosen in 0..(1 << labels.size) {
@@ -65,57 +58,26 @@ test "numbers of any size keep the exact rules" (labels: List<Label>, rail: Rail
   for question in questions(labels, rail) { _ = question.checked_layout() }
 }
 
-// Labels that are drawn from the whole range seldom both fit and collide, so these tests take a
-// crowd out to the limits.
-const limit = 1_000_000_000_000
-
-table Weight   | importance: Importance {
-  least        | 1
-  almost_least | 2
-  almost_most  | 9_999_999_999
-  most         | 10_000_000_000
-}
-
-type WeightedCrowd = List<(Target, SmallSize, Weight)> where it.size <= 7
-
 test "a crowd at the far end of the longest rail is placed to the unit" (
   crowd: WeightedCrowd,
   gap: SmallGap,
   anchor: Anchor,
 ) {
-  labels = crowd.map(((offset, size, weight)) => Label {
-    target: limit - 5 - offset,
-    size,
-    importance: weight.importance,
-  })
-
+  labels = crowds.far_labels(crowd)
   for question in questions(labels, Rail { length: limit, gap, anchor }) {
     _ = question.checked_layout()
   }
 }
-
-type Twentieths = Int where -20 <= it <= 20
-type FewTwentieths = Int where 0 <= it <= 6
-type Jitter = Int where 0 <= it <= 3
-type HugeCrowd = List<(Twentieths, FewTwentieths, Jitter, Weight)> where it.size <= 7
 
 test "huge labels that pull from both ends of the range are placed to the unit" (
   crowd: HugeCrowd,
   gap: SmallGap,
   anchor: Anchor,
 ) {
-  labels = huge_labels(crowd)
+  labels = crowds.huge_labels(crowd)
   for question in questions(labels, Rail { length: limit, gap: gap * (limit / 100), anchor }) {
     _ = question.checked_layout()
   }
-}
-
-fn huge_labels(crowd: HugeCrowd) -> List<Label> {
-  crowd.map(((target, size, jitter, weight)) => Label {
-    target: target * (limit / 20) - target.sign() * jitter,
-    size: size * (limit / 20) + jitter,
-    importance: weight.importance,
-  })
 }
 
 data Question { labels: List<Label>, rail: Rail, held: Size? }
@@ -341,7 +303,6 @@ fn Question.anchor_offset(self, index: Size) -> Int {
 
 // Picks are taken modulo the number of labels, so they often repeat.
 type Picks = List<u8> where it.size <= 6
-type SmallOverhang = Int where 0 <= it <= 30
 
 test "selecting on a crowded rail keeps every rule" (
   crowd: Crowd,
@@ -352,7 +313,7 @@ test "selecting on a crowded rail keeps every rule" (
   before: SmallOverhang,
   after: SmallOverhang,
 ) {
-  labels = crowd.map(((target, size, importance)) => Label { target, size, importance })
+  labels = crowds.small_labels(crowd)
   check_selections(labels, Rail { length, gap, anchor }, picks, Overhang { before, after })
 }
 
@@ -364,7 +325,7 @@ test "selecting among labels that want the same few spots keeps every rule" (
   before: SmallOverhang,
   after: SmallOverhang,
 ) {
-  labels = crowd.map(((spot, size, importance)) => Label { target: spot * 26, size, importance })
+  labels = crowds.tied_labels(crowd, 26)
   check_selections(labels, Rail { length: 80, gap, anchor }, picks, Overhang { before, after })
 }
 
@@ -376,7 +337,7 @@ test "selecting among huge labels is exact" (
   overhang: Overhang,
 ) {
   rail = Rail { length: limit, gap: gap * (limit / 100), anchor }
-  check_selections(huge_labels(crowd), rail, picks, overhang)
+  check_selections(crowds.huge_labels(crowd), rail, picks, overhang)
 }
 
 // Tries the first few picks, for every few, with and without the overhang.
@@ -406,7 +367,7 @@ test "dragging on a crowded rail keeps every rule" (
   before: SmallOverhang,
   after: SmallOverhang,
 ) {
-  labels = crowd.map(((target, size, importance)) => Label { target, size, importance })
+  labels = crowds.small_labels(crowd)
   check_drags(labels, Rail { length, gap, anchor }, pointer, Overhang { before, after })
 }
 
@@ -418,7 +379,7 @@ test "dragging among labels that want the same few spots keeps every rule" (
   before: SmallOverhang,
   after: SmallOverhang,
 ) {
-  labels = crowd.map(((spot, size, importance)) => Label { target: spot * 26, size, importance })
+  labels = crowds.tied_labels(crowd, 26)
   check_drags(labels, Rail { length: 80, gap, anchor }, pointer, Overhang { before, after })
 }
 
@@ -430,7 +391,7 @@ test "dragging among huge labels is exact" (
   overhang: Overhang,
 ) {
   rail = Rail { length: limit, gap: gap * (limit / 100), anchor }
-  check_drags(huge_labels(crowd), rail, pointer, overhang)
+  check_drags(crowds.huge_labels(crowd), rail, pointer, overhang)
 }
 
 // Drags each label to the pointer and to its own target, with and without the overhang.
