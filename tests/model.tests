@@ -50,15 +50,32 @@ pub fn Question.fits_in_order(self, order: [Size]) -> Bool {
   true
 }
 
-// Tries every choice of which neighbors touch, in exact arithmetic. This is the cheapest of those
-// in whole units within from..to, and of equally cheap ones, the furthest along the rail.
+// Labels that all touch, and so move as one. `offsets` are from the first one's start, whose best
+// place is total / weight, unless a held label fixes it. `room` includes a gap after the last.
+data Block { offsets: List<Int>, room: Int, total: i128, weight: Int, fixed_start: Int? }
+
+fn Question.block_of(self, indexes: [Size]) -> Block {
+  var offsets = List<Int>(), room = 0, total = i128(0), weight = 0, fixed_start: Int? = none
+  for index in indexes {
+    offsets.push(room)
+    if @held == index { fixed_start = @wanted_start(index) - room }
+    total += i128(@labels[index].importance) * (@wanted_start(index) - room)
+    weight += @labels[index].importance
+    room += @labels[index].size + @rail.gap
+  }
+
+  Block { offsets, room, total, weight, fixed_start }
+}
+
+// The cheapest layout in whole units within from..to, and of equally cheap ones, the furthest along
+// the rail. It tries every choice of which neighbors touch, and is exact for numbers of any size.
 pub fn Question.best_whole_starts(self, shown: [Size], from: Int, to: Int) -> List<Int>? {
   var candidates = List<List<Int>>()
   for touching in 0..(1 << max(shown.size - 1, 0)) {
     var starts = List<Int>()
     for at in 0..shown.size {
       if (touching >> at) % 2 == 0 {
-        starts.append(@whole_run_starts(shown[starts.size..at + 1], from, to))
+        starts.append(@whole_block_starts(shown[starts.size..at + 1], from, to))
       }
     }
 
@@ -68,25 +85,17 @@ pub fn Question.best_whole_starts(self, shown: [Size], from: Int, to: Int) -> Li
   candidates.min_by(starts => (@cost(shown, starts), -starts.sum()))
 }
 
-// The best whole starts for labels that all touch. It compares the costs on each side of their
-// mean, so that it has no rule for rounding to share with the package.
-fn Question.whole_run_starts(self, run: [Size], from: Int, to: Int) -> List<Int> {
-  var offsets = List<Int>(), next = 0, pull = i128(0), weight = 0, fixed_start: Int? = none
-  for index in run {
-    offsets.push(next)
-    if @held == index { fixed_start = @wanted_start(index) - next }
-    pull += i128(@labels[index].importance) * (@wanted_start(index) - next)
-    weight += @labels[index].importance
-    next += @labels[index].size + @rail.gap
-  }
+// This compares the costs on each side of the block's best place, so that it has no rule for
+// rounding to share with the package.
+fn Question.whole_block_starts(self, indexes: [Size], from: Int, to: Int) -> List<Int> {
+  block = @block_of(indexes)
+  if block.fixed_start is some(fixed) { return block.offsets.map(offset => fixed + offset) }
 
-  if fixed_start is some(fixed) { return offsets.map(offset => fixed + offset) }
-
-  below = Int(pull.floor_div(weight))
-  last_start = to + @rail.gap - next
-  earlier = offsets.map(offset => below.clamp(from, last_start) + offset)
-  later = offsets.map(offset => (below + 1).clamp(from, last_start) + offset)
-  if @cost(run, earlier) < @cost(run, later) { earlier } else { later }
+  below = Int(block.total.floor_div(block.weight))
+  last_start = to + @rail.gap - block.room
+  earlier = block.offsets.map(offset => below.clamp(from, last_start) + offset)
+  later = block.offsets.map(offset => (below + 1).clamp(from, last_start) + offset)
+  if @cost(indexes, earlier) < @cost(indexes, later) { earlier } else { later }
 }
 
 fn Question.is_allowed(self, shown: [Size], starts: [Int], from: Int, to: Int) -> Bool {
@@ -112,14 +121,17 @@ fn Question.cost(self, shown: [Size], starts: [Int]) -> i128 {
 
 pub const float_error = 1e-9
 
-// The unrounded best layout, found by trying every choice of which neighbors touch.
-pub fn Question.best_starts(self, shown: [Size]) -> List<F64> {
+// The best layout "before rounding", which is what the spec promises, and which the search in whole
+// units never sees. It tries the same choices in floats, so it only suits small numbers.
+pub fn Question.best_fractional_starts(self, shown: [Size]) -> List<F64> {
   var best = List<F64>(), least_cost = F64.infinity()
   for touching in 0..(1 << shown.size) {
     var starts = List<F64>()
     for at in 0..shown.size {
       touches_next = at + 1 < shown.size and (touching >> at) % 2 == 1
-      if not touches_next { starts.append(@run_starts(shown[starts.size..at + 1])) }
+      if not touches_next {
+        starts.append(@fractional_block_starts(shown[starts.size..at + 1]))
+      }
     }
 
     var cost = 0.0, is_spaced = true
@@ -139,20 +151,12 @@ pub fn Question.best_starts(self, shown: [Size]) -> List<F64> {
   best
 }
 
-// The best starts for labels that all touch, and so move as one.
-fn Question.run_starts(self, run: [Size]) -> List<F64> {
-  var offsets = List<Int>(), next = 0, pull = 0, weight = 0, fixed_start: Int? = none
-  for index in run {
-    offsets.push(next)
-    if @held == index { fixed_start = @wanted_start(index) - next }
-    pull += @labels[index].importance * (@wanted_start(index) - next)
-    weight += @labels[index].importance
-    next += @labels[index].size + @rail.gap
-  }
-
-  free_start = (F64(pull) / F64(weight)).clamp(0.0, F64(@rail.length + @rail.gap - next))
-  start = if fixed_start is some(fixed) { F64(fixed) } else { free_start }
-  offsets.map(offset => start + F64(offset))
+fn Question.fractional_block_starts(self, indexes: [Size]) -> List<F64> {
+  block = @block_of(indexes)
+  last_start = @rail.length + @rail.gap - block.room
+  free_start = (F64(Int(block.total)) / F64(block.weight)).clamp(0.0, F64(last_start))
+  start = if block.fixed_start is some(fixed) { F64(fixed) } else { free_start }
+  block.offsets.map(offset => start + F64(offset))
 }
 
 // Some labels go first, in the order selected, and each wants its anchor at its own aim. That's its
@@ -187,12 +191,12 @@ pub fn Favoring.starts(self, shown: [Size]) -> List<Int> {
   for at, index in shown {
     start = fixed.get(index) else continue
     run = shown[starts.size..at]
-    starts.append(@run_starts(run, from, start - @question.rail.gap, start - @room(run)))
+    starts.append(@unselected_starts(run, from, start - @question.rail.gap, start - @room(run)))
     starts.push(start)
     from = start + @room([index])
   }
 
-  starts + @run_starts(shown[starts.size..], from, @question.rail.length, from)
+  starts + @unselected_starts(shown[starts.size..], from, @question.rail.length, from)
 }
 
 // The starts that a label could have, found by putting all the others as early or as late as they
@@ -218,7 +222,7 @@ fn Favoring.free_range(self, shown: [Size], fixed: Map<Size, Int>, free: Size) -
 
 // The best starts for unselected labels in from..to. If they don't fit, they're packed from
 // `packed`.
-fn Favoring.run_starts(self, run: [Size], from: Int, to: Int, packed: Int) -> List<Int> {
+fn Favoring.unselected_starts(self, run: [Size], from: Int, to: Int, packed: Int) -> List<Int> {
   if @room(run) - @question.rail.gap > to - from {
     return List.filled_by(run.size, at => packed + @room(run[..at]))
   }

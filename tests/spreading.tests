@@ -15,7 +15,9 @@ test "a crowded rail keeps every rule" (
   labels = crowds.small_labels(crowd)
   rail = Rail { length, gap, anchor }
   for question in questions(labels, rail) {
-    if question.checked_layout() is some(layout) { question.check_movement(layout) }
+    if question.checked_layout() is some(layout) {
+      question.check_is_fractional_best_rounded(layout)
+    }
   }
 }
 
@@ -99,7 +101,7 @@ fn Question.checked_layout(self) -> Layout? {
 
   @check_places(layout)
   @check_drops(layout)
-  if layout.placed.size <= most_to_search { @check_starts(layout) }
+  if layout.placed.size <= most_to_search { @check_is_best_in_whole_units(layout) }
   layout
 }
 
@@ -140,14 +142,14 @@ fn Question.check_drops(self, layout: Layout) {
 // The search takes twice as long for each label. Every crowd is within this limit.
 const most_to_search = 9
 
-fn Question.check_starts(self, layout: Layout) {
+fn Question.check_is_best_in_whole_units(self, layout: Layout) {
   shown = layout.placed.map(placement => placement.index)
   expect @best_whole_starts(shown, 0, @rail.length)
     == layout.placed.map(placement => placement.start)
 }
 
-fn Question.check_movement(self, layout: Layout) {
-  best = @best_starts(layout.placed.map(placement => placement.index))
+fn Question.check_is_fractional_best_rounded(self, layout: Layout) {
+  best = @best_fractional_starts(layout.placed.map(placement => placement.index))
   for at, placement in layout.placed {
     expect F64(placement.start) == (best[at] + 0.5 + float_error).floor()
   }
