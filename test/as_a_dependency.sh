@@ -1,22 +1,17 @@
 #!/bin/sh
-# Adds the package to a new program, as a user would, and runs the README's example there.
+# Runs the README's example, and a caller's mistakes, in a program that has added the package.
 set -eu
 
-package=$PWD
-program=$(mktemp -d)
-trap 'rm -rf "$program"' EXIT
-cd "$program"
+. test/support/new_program.sh
 
-readme_block() {
-  sed -n "/^\`\`\`$1\$/,/^\`\`\`\$/p" "$package/README.md" | sed '1d;$d'
-}
-
-stet new . tool empty
-stet add "$package" charts/labelrail > added.txt 2>&1 || { cat added.txt; exit 1; }
 if grep -i -e unproved -e 'could panic' added.txt; then
   echo "a program that adds the package is warned that it could panic"
   exit 1
 fi
+
+readme_block() {
+  sed -n "/^\`\`\`$1\$/,/^\`\`\`\$/p" "$package/README.md" | sed '1d;$d'
+}
 
 readme_block stet > src/main.stet
 readme_block text > expected.txt
