@@ -291,11 +291,7 @@ pub proof fn adding_from_the_rail_moves_no_choice(
 pub proof fn selecting_nothing_is_plain(labels: [Label], rail: Rail, overhang: Overhang) {
   claim spread_selected(labels, rail, [], overhang) == spread(labels, rail)
 
-  whole = Stretch { from: 0, to: rail.length + rail.gap }
-  choice = choose(labels, rail, [], whole.to)
-  prove spread(labels, rail).placed == arrange(labels, choice.kept, rail, whole)
-  prove arrange(labels, choice.kept, rail, whole)
-    == settle(labels, in_rail_order(labels, choice.kept), rail, whole)
+  no_pins_leave_one_run(labels, rail, overhang)
 }
 
 // Dragging a label to its own target gives exactly the layout that selecting it alone does.
@@ -325,10 +321,7 @@ pub proof fn dragging_shows_what_selecting_does(
   claim indexes_in(spread_dragged(labels, rail, dragged, pointer, overhang).placed)
     == indexes_in(spread_selected(labels, rail, [dragged], overhang).placed)
 
-  kept = choose(labels, rail, [dragged], rail.length + rail.gap).kept
-  dragging = indexes_in(spread_dragged(labels, rail, dragged, pointer, overhang).placed)
-  selecting = indexes_in(spread_selected(labels, rail, [dragged], overhang).placed)
-  prove is_permutation(dragging, kept)
-  prove is_permutation(selecting, kept)
-  same_members_sorted(dragging, selecting, (a, b) => comes_before(labels, a, b))
+  dragging = spread_dragged(labels, rail, dragged, pointer, overhang)
+  selecting = spread_selected(labels, rail, [dragged], overhang)
+  both_show_the_same(labels, rail, [dragged], [dragged], dragging, selecting)
 }

@@ -215,7 +215,8 @@ fn wishes_of(
   })
 }
 
-// Leaves the selected labels where they're pinned, and settles each run of the others.
+// Leaves the selected labels where they're pinned, and settles each run of the others. Only the
+// proof uses `selected` and `overhang`.
 fn settle_rest(
   labels: [Label],
   order: [Size],

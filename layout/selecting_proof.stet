@@ -123,3 +123,14 @@ proof fn last_run_joins(
   prove room_of(labels, rail, run)
     == order[placed.size..].sum(index => room_for(labels, rail, index))
 }
+
+// With nothing selected, all of the labels are one run, which is settled as `spread` settles them.
+proof fn no_pins_leave_one_run(labels: [Label], rail: Rail, overhang: Overhang) {
+  claim spread_selected(labels, rail, [], overhang) == spread(labels, rail)
+
+  whole = Stretch { from: 0, to: rail.length + rail.gap }
+  choice = choose(labels, rail, [], whole.to)
+  prove spread(labels, rail).placed == arrange(labels, choice.kept, rail, whole)
+  prove arrange(labels, choice.kept, rail, whole)
+    == settle(labels, in_rail_order(labels, choice.kept), rail, whole)
+}
