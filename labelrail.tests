@@ -224,6 +224,8 @@ const crowded_rail = Rail { length: 100, gap: 2 }
 test "the labels that stay settle as a block, which a hold can break up" {
   layout = spread(one_too_many, crowded_rail)
   expect layout.starts() == [(0, 21), (1, 43), (2, 65)] and layout.dropped == [3]
+  expect layout.placed.map(each => (each.end, each.connector.from, each.connector.to))
+    == [(41, 40, 31), (63, 46, 53), (85, 70, 75)]
   expect spread_around(one_too_many, crowded_rail, 1).starts() == [(0, 14), (1, 36), (2, 60)]
 }
 
@@ -236,6 +238,16 @@ test "selecting changes which are shown only if the selected label wasn't" {
 
   hidden = spread_selected(one_too_many, crowded_rail, [3])
   expect hidden.starts() == [(0, 0), (1, 22), (3, 44)] and hidden.dropped == [2]
+}
+
+test "a second choice goes as near its target as the first allows" {
+  expect spread_selected(one_too_many, crowded_rail, [1, 0]).starts() == [(0, 14), (1, 36), (2, 60)]
+}
+
+test "a selected label reaches its target on a short rail if the others may slide off its end" {
+  short = Rail { ..crowded_rail, length: 80 }
+  expect spread_selected(one_too_many, short, [0], Overhang { after: 50 }).starts()
+    == [(0, 30), (1, 52), (2, 74)]
 }
 
 test "the first choice has its way, and a label counts where it's first named" {

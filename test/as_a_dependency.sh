@@ -1,5 +1,5 @@
 #!/bin/sh
-# Runs the README's example, and a caller's mistakes, in a program that has added the package.
+# Runs the README's examples, and a caller's mistakes, in a program that has added the package.
 set -eu
 
 . test/support/new_program.sh
@@ -9,14 +9,19 @@ if grep -i -e unproved -e 'could panic' added.txt; then
   exit 1
 fi
 
-readme_block() {
-  sed -n "/^\`\`\`$1\$/,/^\`\`\`\$/p" "$package/README.md" | sed '1d;$d'
-}
+# Each block of Stet in the README is a program, and the next block of text is what it prints.
+awk '
+  /^```stet$/ { count += 1; file = "example" count ".source"; next }
+  /^```text$/ { file = "example" count ".expected"; next }
+  /^```$/ { file = "" }
+  file { print > file }
+' "$package/README.md"
 
-readme_block stet > src/main.stet
-readme_block text > expected.txt
-stet run src/main.stet > printed.txt
-diff expected.txt printed.txt
+for source in example*.source; do
+  cp "$source" src/main.stet
+  stet run src/main.stet > printed.txt
+  diff "${source%.source}.expected" printed.txt
+done
 
 # The call $2 takes `outside` unchecked. With 0 it has to place the label, and with 1 it has to
 # panic at the program's own line, for breaking the kind of clause that $1 names.
