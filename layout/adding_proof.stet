@@ -79,5 +79,7 @@ proof fn choices_agree(
   other_is_allowed(labels, rail, earlier, overhang, before, after)
   other_is_allowed(labels, rail, selected, overhang, after, before)
   prove as_rival(labels, after).keeps_choices(before, earlier, count - 1)
+
+  // It's the same the other way around.
   prove as_rival(labels, before).keeps_choices(after, selected, count - 1)
 }

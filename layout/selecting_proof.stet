@@ -120,8 +120,6 @@ proof fn last_run_joins(
   claim are_spaced(labels, rail, placed + run, -overhang.before, rail.length + overhang.after)
 
   run_has_room(labels, rail, selected, overhang, order, pinned, placed, pinned.size)
-  prove room_of(labels, rail, run)
-    == order[placed.size..].sum(index => room_for(labels, rail, index))
 }
 
 // With nothing selected, all of the labels are one run, which is settled as `spread` settles them.

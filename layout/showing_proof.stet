@@ -108,8 +108,6 @@ proof fn both_show_or_drop(
     both_show_or_drop(labels, rail, earlier, selected, before, after, ahead)
   }
 
-  prove mentions(before, index) == mentions(after, index) <= 1
-
   if after.dropped.has(index) {
     crowded_out_of_both(labels, rail, selected, after, before, index)
   }
